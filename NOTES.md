@@ -1,0 +1,18 @@
+# Notes
+
+## Open questions
+- **Is a "good copy" one that passes the gauge, or one with the right pages?** We make the two the same, so that no bundle can hold a faulty magazine. That takes two restrictions, which the owner may want lifted in order to simulate faults that slip through:
+  - An edition is refused if its range would pass a copy with one section too few or too many.
+  - One copy never gets both a double and an undetected miss, which could cancel out at the gauge. The second of them waits for the remake.
+- **Do callers share a machine?** We take it that they don't. Each connection has its own, which ends with it, so developers can't disturb each other. But faults can't be sent from a second connection, and a job doesn't survive a reconnect.
+- **Does the chain move by the clock?** We move it only when the caller says so, so that every run can be repeated exactly.
+- **Do bundles have to close in the order of the list?** We close each as soon as it's complete, so one that waits for a remake can be overtaken.
+
+## Rules that must always hold
+1. A copy outside its own edition's thickness range is never stitched.
+2. After a detected miss, later feeders add nothing to that copy.
+3. A bundle closes only with exactly one good copy for every entry on its list.
+4. No reader gets a magazine with a section that's missing, doubled or from another edition.
+5. No copy is forgotten: an ejected one is remade for its own bundle, and the line isn't done until every bundle has closed.
+6. A good copy is never thrown away.
+7. A refused command changes nothing.
