@@ -1,0 +1,55 @@
+// These tests run the real main on a simulated network and clock.
+import server/scenarios { checkpoint, send_sigterm, write_bytes }
+
+const feeders = "feeders news:400 north:200 south:300 cover:150\n"
+
+fn with_server(scenario: fn()) {
+  scenarios.run(main, settings: ["--listen", "127.0.0.1:8090"], scenario)
+}
+
+// Sends text on the named connection, which stays open, and returns what arrives within a second.
+fn send(connection: Str, text: Str) -> Text {
+  write_bytes(connection, text, 1s).bytes().utf8_lossy()
+}
+
+test "feeders are loaded, and a mistake leaves the connection open" with scenarios {
+  with_server(() => {
+    expect send("a", "feeders\n") == "error usage feeders FEEDER:THICKNESS...\n"
+    expect send("a", "feeders news\n") == "error usage feeders FEEDER:THICKNESS...\n"
+    expect send("a", "feeders news:1 news:2\n") == "error duplicate feeder news\n"
+    for thickness in ["", "0", "-1", "1.5", "1000001", "99999999999999999999"] {
+      expect send("a", "feeders news:{thickness}\n") == "error bad-number use 1 to 1000000\n"
+    }
+
+    for name in ["", "né", "a/b", "n23456789012345678901234567890123"] {
+      expect send("a", "feeders {name}:1\n") == "error bad-name use 1 to 32 of A-Z a-z 0-9 - _ .\n"
+    }
+
+    row = List.filled_by(65, i => "f{i}:1000000")
+    expect send("a", "feeders {row.join(" ")}\n") == "error quota feeder 64\n"
+    expect send("a", "\r\n  feeders {row[..64].join("  ")}\r\n") == "ok\n"
+  })
+}
+
+test "a line that isn't a command closes the connection" with scenarios {
+  with_server(() => {
+    unknown = write_bytes("a", "hello\n{feeders}", 1s)
+    expect unknown.bytes() == "error unknown-command\n"
+    expect unknown.is_closed()
+
+    long = write_bytes("b", "feeders {"x".repeat(64 << 10)}\n", 1s)
+    expect long.bytes() == "error line-too-long\n"
+    expect long.is_closed()
+  })
+}
+
+test "a shutdown doesn't wait for an idle client" with scenarios {
+  with_server(() => {
+    expect send("a", feeders) == "ok\n"
+    since = checkpoint()
+    send_sigterm()
+    expect since.exit_codes() == [0]
+    elapsed_ms = checkpoint().at - since.at
+    expect elapsed_ms < 1000
+  })
+}

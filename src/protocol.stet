@@ -1,0 +1,58 @@
+// The text of commands and replies.
+import ./recipe { Feeder, Thickness, max_thickness }
+import ./refusal { Refusal }
+
+const max_name_size = 32
+
+table Verb | usage: Str {
+  feeders  | "feeders FEEDER:THICKNESS..."
+}
+
+pub type Command = | feeders(List<Feeder>)
+
+pub type Malformed = unknown_command | usage(Text) | bad_name | bad_number(max: Int)
+
+pub fn parse_command(request: Str) -> Command fails Malformed {
+  words = request.words().list()
+  verb = Verb.from_name(words.first() else "") else fail Malformed.unknown_command
+  arguments = words[1..]
+  match (verb, arguments) {
+    (:feeders, [_, ..]) => :feeders(arguments.map(word => parse_feeder(word)))
+    else => fail Malformed.usage(verb.usage)
+  }
+}
+
+fn parse_feeder(word: Str) -> Feeder {
+  (name, some(thickness)) = word.cut(':') else fail Malformed.usage(Verb.feeders.usage)
+  Feeder { name: parse_name(name), thickness: parse_thickness(thickness) }
+}
+
+// Names are repeated in replies, so they can't hold anything that would break up a line.
+fn parse_name(word: Str) -> Text {
+  is_plain = word.bytes.all(byte => byte.is_letter() or byte.is_digit() or byte is '-' | '_' | '.')
+  if not is_plain or not 1 <= word.size <= max_name_size { fail Malformed.bad_name }
+  word
+}
+
+fn parse_thickness(word: Str) -> Thickness { parse_number(word, max_thickness) }
+
+fn parse_number(word: Str, limit: Int) -> Int {
+  if word.parse_digits(10) is some(number) and 1 <= number <= limit { return number }
+  fail Malformed.bad_number(limit)
+}
+
+pub fn malformed_reply(malformed: Malformed) -> Text {
+  match malformed {
+    :unknown_command => "error unknown-command\n"
+    :usage(usage) => "error usage {usage}\n"
+    :bad_name => "error bad-name use 1 to {max_name_size} of A-Z a-z 0-9 - _ .\n"
+    :bad_number(limit) => "error bad-number use 1 to {limit}\n"
+  }
+}
+
+pub fn refusal_reply(refusal: Refusal) -> Text {
+  match refusal {
+    :duplicate(kind, name) => "error duplicate {kind.name} {name}\n"
+    :too_many(kind) => "error quota {kind.name} {kind.quota}\n"
+  }
+}

@@ -1,0 +1,20 @@
+// Why the line turns a command down.
+
+// The kinds of thing that a job is made of, and how many of each one job may hold.
+pub table Kind | quota: Int {
+  feeder       | 64
+}
+
+pub type Refusal = duplicate(kind: Kind, name: Text) | too_many(Kind)
+
+// Fails if a name is given twice.
+pub fn check_distinct(kind: Kind, names: [Text]) {
+  var seen = Set<Text>()
+  for name in names {
+    if not seen.add(name) { fail Refusal.duplicate(kind, name) }
+  }
+}
+
+pub fn check_quota(kind: Kind, count: Int) {
+  if count > kind.quota { fail Refusal.too_many(kind) }
+}

@@ -1,0 +1,53 @@
+// Handles one connection: it reads each command, runs it on the connection's own line, and replies.
+import net
+import tasks
+import server/listener
+import ./line { Line }
+import ./protocol { Command }
+import ./refusal { Refusal }
+
+const max_request_size = 64 << 10
+const max_job_memory = 128 << 20
+
+pub const options: listener.Options = listener.Options {
+  shutdown_timeout: 4s,
+  files_per_connection: 0,
+  memory_per_connection: max_job_memory,
+  limits: tasks.Limits { cpu: :per_slice(10s), memory: max_job_memory },
+}
+
+pub fn handle_connection(edit connection: listener.Connection) {
+  var line = Line.empty()
+  loop {
+    connection.mark_idle()  // A shutdown doesn't wait for a connection that is between requests.
+    request = connection.read_line(max_request_size).utf8_lossy()
+    if request.is_blank() { continue }
+
+    command = protocol.parse_command(request) catch malformed {
+      connection.send(protocol.malformed_reply(malformed))
+      if malformed is :unknown_command { return }  // The client may speak some other protocol.
+      continue
+    }
+
+    run_command(edit connection, edit line, command) catch Refusal(refusal) {
+      connection.send(protocol.refusal_reply(refusal))
+    }
+  }
+}
+
+fn run_command(edit connection: listener.Connection, edit line: Line, command: Command) {
+  match command {
+    :feeders(feeders) => line = Line(feeders)
+  }
+
+  connection.send("ok\n")
+}
+
+// The listener calls this whenever a connection ends, unless handle_connection returned normally.
+pub fn send_goodbye(socket: net.Conn, reason: listener.EndReason) {
+  match reason {
+    :full => _ = Net.write(socket, "error server-full\n")
+    :too_long => _ = Net.write(socket, "error line-too-long\n")
+    :draining | :idle | :stopped(_) | :closed | :aborted => {}
+  }
+}
