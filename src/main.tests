@@ -31,6 +31,29 @@ test "feeders are loaded, and a mistake leaves the connection open" with scenari
   })
 }
 
+test "an edition needs a new name and known feeders" with scenarios {
+  with_server(() => {
+    expect send("a", "edition n 400 400 news\n") == "error unknown feeder news\n"
+    expect send("a", feeders) == "ok\n"
+    expect send("a", "edition n 400 400\n") == "error usage edition EDITION MIN MAX FEEDER...\n"
+    expect send("a", "edition n 800 800 news news\n") == "error duplicate feeder news\n"
+    expect send("a", "edition n 400 400 news\n") == "ok\n"
+    expect send("a", "edition n 150 150 cover\n") == "error duplicate edition n\n"
+  })
+}
+
+test "a range has to pass a perfect copy, and catch any one miss or double" with scenarios {
+  with_server(() => {
+    expect send("a", feeders) == "ok\n"
+    expect send("a", "edition n 751 800 news north cover\n") == "error range-excludes 750\n"
+    expect send("a", "edition n 700 749 news north cover\n") == "error range-excludes 750\n"
+    expect send("a", "edition n 800 700 news north cover\n") == "error range-excludes 750\n"
+    expect send("a", "edition n 600 750 news north cover\n") == "error range-too-wide cover\n"
+    expect send("a", "edition n 750 900 news north cover\n") == "error range-too-wide cover\n"
+    expect send("a", "edition n 601 899 cover north news\n") == "ok\n"
+  })
+}
+
 test "a line that isn't a command closes the connection" with scenarios {
   with_server(() => {
     unknown = write_bytes("a", "hello\n{feeders}", 1s)

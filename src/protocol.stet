@@ -1,14 +1,15 @@
 // The text of commands and replies.
-import ./recipe { Feeder, Thickness, max_thickness }
+import ./recipe { Feeder, Recipe, Thickness, Tolerance, max_thickness }
 import ./refusal { Refusal }
 
 const max_name_size = 32
 
 table Verb | usage: Str {
   feeders  | "feeders FEEDER:THICKNESS..."
+  edition  | "edition EDITION MIN MAX FEEDER..."
 }
 
-pub type Command = | feeders(List<Feeder>)
+pub type Command = feeders(List<Feeder>) | edition(Recipe)
 
 pub type Malformed = unknown_command | usage(Text) | bad_name | bad_number(max: Int)
 
@@ -18,6 +19,11 @@ pub fn parse_command(request: Str) -> Command fails Malformed {
   arguments = words[1..]
   match (verb, arguments) {
     (:feeders, [_, ..]) => :feeders(arguments.map(word => parse_feeder(word)))
+    (:edition, [name, low, high, _, ..]) => :edition(Recipe {
+      name: parse_name(name),
+      tolerance: Tolerance { low: parse_thickness(low), high: parse_thickness(high) },
+      feeders: arguments[3..].map(word => parse_name(word)),
+    })
     else => fail Malformed.usage(verb.usage)
   }
 }
@@ -54,5 +60,8 @@ pub fn refusal_reply(refusal: Refusal) -> Text {
   match refusal {
     :duplicate(kind, name) => "error duplicate {kind.name} {name}\n"
     :too_many(kind) => "error quota {kind.name} {kind.quota}\n"
+    :unknown(kind, name) => "error unknown {kind.name} {name}\n"
+    :range_excludes(nominal) => "error range-excludes {nominal}\n"
+    :range_too_wide(feeder) => "error range-too-wide {feeder}\n"
   }
 }

@@ -1,4 +1,5 @@
 // What magazines are made from.
+import ./refusal { Refusal, check_distinct }
 
 // Every thickness is in micrometers. No section or magazine is a meter thick.
 pub const max_thickness = 1_000_000
@@ -6,3 +7,56 @@ pub type Thickness = Int where 1 <= it <= max_thickness
 
 // A feeder holds a pile of one folded section.
 pub data Feeder { name: Text, thickness: Thickness }
+
+// Both ends are included.
+pub data Tolerance { low: Thickness, high: Thickness }
+
+// An edition as a caller describes it.
+pub data Recipe { name: Text, tolerance: Tolerance, feeders: List<Text> }
+
+// A recipe that has been checked against a row of feeders.
+pub type Edition {
+  pub readonly sections: List<Int>,  // the thickness that each feeder adds, or 0 if it's left out
+  pub readonly tolerance: Tolerance,
+}
+  // A perfect copy passes the gauge. Otherwise it would be remade forever.
+  claim @tolerance.low <= @sections.sum() <= @tolerance.high
+  // A copy that lacks a section, or has one twice, doesn't pass.
+  claim every section in @sections {
+    section == 0
+      or (@sections.sum() - section < @tolerance.low
+        and @sections.sum() + section > @tolerance.high)
+  }
+
+pub fn Edition.new(recipe: Recipe, feeders: [Feeder]) -> Edition fails Refusal {
+  claim if succeeds {
+    result.tolerance == recipe.tolerance and result.sections.size == feeders.size
+  }
+
+  claim if succeeds {
+    every at, feeder in feeders {
+      result.sections[at] == if recipe.feeders.has(feeder.name) { feeder.thickness } else { 0 }
+    }
+  }
+
+  check_distinct(:feeder, recipe.feeders)
+  for name in recipe.feeders { _ = find_feeder(feeders, name) }
+
+  sections: List<Int> =
+    feeders.map(feeder => if recipe.feeders.has(feeder.name) { Int(feeder.thickness) } else { 0 })
+  nominal = sections.sum()
+  Tolerance { low, high } = recipe.tolerance
+  if not low <= nominal <= high { fail Refusal.range_excludes(nominal) }
+
+  slack = max(nominal - low, high - nominal)
+  if sections.find_where(section => section != 0 and section <= slack) is some(at) {
+    fail Refusal.range_too_wide(feeders[at].name)
+  }
+
+  Edition { sections, tolerance: recipe.tolerance }
+}
+
+// Returns a feeder's position in the row.
+pub fn find_feeder(feeders: [Feeder], name: Str) -> Size {
+  feeders.find_where(feeder => feeder.name == name) else fail Refusal.unknown(:feeder, name)
+}

@@ -3,9 +3,15 @@
 // The kinds of thing that a job is made of, and how many of each one job may hold.
 pub table Kind | quota: Int {
   feeder       | 64
+  edition      | 1_000
 }
 
-pub type Refusal = duplicate(kind: Kind, name: Text) | too_many(Kind)
+pub type Refusal =
+  | duplicate(kind: Kind, name: Text)
+  | unknown(kind: Kind, name: Text)
+  | too_many(Kind)
+  | range_excludes(nominal: Int)
+  | range_too_wide(feeder: Text)
 
 // Fails if a name is given twice.
 pub fn check_distinct(kind: Kind, names: [Text]) {

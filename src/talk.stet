@@ -38,6 +38,7 @@ pub fn handle_connection(edit connection: listener.Connection) {
 fn run_command(edit connection: listener.Connection, edit line: Line, command: Command) {
   match command {
     :feeders(feeders) => line = Line(feeders)
+    :edition(recipe) => line.add_edition(recipe)
   }
 
   connection.send("ok\n")
