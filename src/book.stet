@@ -1,0 +1,97 @@
+// One copy on its way past the feeders, the gauge and the stitcher. As in a bindery, it's a book
+// while its sections are being gathered, and a magazine once it has been stitched.
+import ./recipe { Edition }
+
+// Which of the job's bundles an entry belongs to, and where it is on that bundle's list.
+pub data Place { bundle: Size, slot: Size }
+
+// An order for one copy.
+pub data Entry { name: Text, place: Place, edition: Frozen<Edition> }
+
+// A feeder's sensor detects a `miss`. Only the gauge can find the other two.
+pub type Fault = miss | silent_miss | double
+
+pub type Book {
+  pub readonly entry: Entry,
+  pub readonly layers: List<Int> = [],  // the thickness that each feeder so far has added
+  pub readonly has_detected_miss: Bool = false,
+  hidden_fault: Fault? = none,  // The simulation knows this, but the machine mustn't act on it.
+}
+  claim @layers.size <= @entry.edition.sections.size
+  // Every fault leaves its mark, and nothing else does.
+  claim (@layers != @entry.edition.sections[..@layers.size])
+    == (@has_detected_miss or @hidden_fault is not none)
+  // Whatever the sensors don't detect, the gauge will.
+  claim @has_detected_miss or match @hidden_fault {
+    none => true
+    some(:double) => final_thickness(@layers, @entry.edition) > @entry.edition.tolerance.high
+    some(:silent_miss) => final_thickness(@layers, @entry.edition) < @entry.edition.tolerance.low
+    some(:miss) => false
+  }
+
+// How thick a book will be if its remaining feeders all work.
+spec fn final_thickness(layers: [Int], edition: Edition) -> Int {
+  layers.sum() + edition.sections[min(layers.size, edition.sections.size)..].sum()
+}
+
+pub fn Book.new(take entry: Entry) -> Book { Book { entry } }
+
+pub fn Book.thickness(self) -> Int { @layers.sum() }
+
+// The position of the feeder that the book comes to next.
+pub fn Book.next_feeder(self) -> Size { @layers.size }
+
+pub fn Book.is_gathered(self) -> Bool { @layers.size == @entry.edition.sections.size }
+
+pub fn Book.is_spoiled(self) -> Bool { @has_detected_miss or @hidden_fault is not none }
+
+// Takes the book past its next feeder, and returns whether `fault` happened there. It doesn't if
+// the feeder has nothing to add, or if it could cancel out an earlier fault at the gauge.
+pub fn Book.pass_feeder(edit self, fault: Fault?) -> Bool {
+  require not @is_gathered()
+
+  // After a detected miss, later feeders add nothing.
+  claim if old @has_detected_miss { @layers == old @layers + [0] }
+  claim @has_detected_miss == (old @has_detected_miss or (result and fault == :miss))
+
+  section = if @has_detected_miss { 0 } else { @entry.edition.sections[@next_feeder()] }
+  if section == 0 or fault is none or could_cancel_out(@hidden_fault, fault) {
+    @layers.push(section)
+    return false
+  }
+
+  @layers.push(if fault == :double { 2 * section } else { 0 })
+  if fault == :miss { @has_detected_miss = true } else { @hidden_fault = fault }
+  true
+}
+
+fn could_cancel_out(first: Fault?, second: Fault?) -> Bool {
+  (first == :double and second == :silent_miss) or (first == :silent_miss and second == :double)
+}
+
+// Only `Book.finish` makes one.
+pub type Magazine { pub readonly entry: Entry, layers: ProofOnly<List<Int>> }
+  // A copy outside its own edition's thickness range is never stitched.
+  claim @entry.edition.tolerance.low <= @layers.sum() <= @entry.edition.tolerance.high
+  // No reader gets a section that's missing, doubled or from another edition.
+  claim @layers == @entry.edition.sections
+
+pub type Defect = incomplete | thin | thick
+pub type Outcome = stitched(Magazine) | ejected(Defect)
+
+// Stitches the book or ejects it, going only by the feeders' sensors and the gauge.
+pub fn Book.finish(self) -> Outcome {
+  require @is_gathered()
+  claim if result is :stitched(magazine) { magazine.entry == @entry and magazine.layers == @layers }
+
+  // A good copy is never thrown away.
+  claim if @layers == @entry.edition.sections { result is :stitched(_) }
+
+  // An earlier double can bring an incomplete book's thickness into range.
+  if @has_detected_miss { return :ejected(:incomplete) }
+
+  tolerance = @entry.edition.tolerance
+  if @thickness() < tolerance.low { return :ejected(:thin) }
+  if @thickness() > tolerance.high { return :ejected(:thick) }
+  :stitched(Magazine { entry: @entry, layers: proof_only(@layers) })
+}
