@@ -12,6 +12,13 @@ fn send(connection: Str, text: Str) -> Text {
   write_bytes(connection, text, 1s).bytes().utf8_lossy()
 }
 
+// Loads the feeders, and two editions that are 750 and 850 thick.
+fn make_ready(connection: Str) {
+  expect send(connection, feeders) == "ok\n"
+  expect send(connection, "edition n 700 800 news north cover\n") == "ok\n"
+  expect send(connection, "edition s 800 990 news south cover\n") == "ok\n"
+}
+
 test "feeders are loaded, and a mistake leaves the connection open" with scenarios {
   with_server(() => {
     expect send("a", "feeders\n") == "error usage feeders FEEDER:THICKNESS...\n"
@@ -51,6 +58,20 @@ test "a range has to pass a perfect copy, and catch any one miss or double" with
     expect send("a", "edition n 600 750 news north cover\n") == "error range-too-wide cover\n"
     expect send("a", "edition n 750 900 news north cover\n") == "error range-too-wide cover\n"
     expect send("a", "edition n 601 899 cover north news\n") == "ok\n"
+  })
+}
+
+test "a bundle is taken whole or not at all" with scenarios {
+  with_server(() => {
+    make_ready("a")
+    expect send("a", "bundle leeds\n") == "error usage bundle BUNDLE ENTRY:EDITION...\n"
+    expect send("a", "bundle leeds ann\n") == "error usage bundle BUNDLE ENTRY:EDITION...\n"
+    expect send("a", "bundle leeds ann:n bob:west\n") == "error unknown edition west\n"
+    expect send("a", "bundle leeds ann:n ann:s\n") == "error duplicate entry ann\n"
+    expect send("a", "bundle leeds ann:n bob:s\n") == "ok\n"
+    expect send("a", "bundle leeds cy:n\n") == "error duplicate bundle leeds\n"
+    expect send("a", "bundle york cy:n bob:n\n") == "error duplicate entry bob\n"
+    expect send("a", "bundle york cy:n\n") == "ok\n"
   })
 }
 

@@ -1,4 +1,5 @@
 // The text of commands and replies.
+import ./line { Order }
 import ./recipe { Feeder, Recipe, Thickness, Tolerance, max_thickness }
 import ./refusal { Refusal }
 
@@ -7,9 +8,10 @@ const max_name_size = 32
 table Verb | usage: Str {
   feeders  | "feeders FEEDER:THICKNESS..."
   edition  | "edition EDITION MIN MAX FEEDER..."
+  bundle   | "bundle BUNDLE ENTRY:EDITION..."
 }
 
-pub type Command = feeders(List<Feeder>) | edition(Recipe)
+pub type Command = feeders(List<Feeder>) | edition(Recipe) | bundle(name: Text, orders: List<Order>)
 
 pub type Malformed = unknown_command | usage(Text) | bad_name | bad_number(max: Int)
 
@@ -24,6 +26,9 @@ pub fn parse_command(request: Str) -> Command fails Malformed {
       tolerance: Tolerance { low: parse_thickness(low), high: parse_thickness(high) },
       feeders: arguments[3..].map(word => parse_name(word)),
     })
+    (:bundle, [name, _, ..]) => {
+      :bundle(parse_name(name), arguments[1..].map(word => parse_order(word)))
+    }
     else => fail Malformed.usage(verb.usage)
   }
 }
@@ -31,6 +36,11 @@ pub fn parse_command(request: Str) -> Command fails Malformed {
 fn parse_feeder(word: Str) -> Feeder {
   (name, some(thickness)) = word.cut(':') else fail Malformed.usage(Verb.feeders.usage)
   Feeder { name: parse_name(name), thickness: parse_thickness(thickness) }
+}
+
+fn parse_order(word: Str) -> Order {
+  (name, some(edition)) = word.cut(':') else fail Malformed.usage(Verb.bundle.usage)
+  Order { name: parse_name(name), edition: parse_name(edition) }
 }
 
 // Names are repeated in replies, so they can't hold anything that would break up a line.

@@ -4,6 +4,8 @@
 pub table Kind | quota: Int {
   feeder       | 64
   edition      | 1_000
+  bundle       | 100_000
+  entry        | 100_000
 }
 
 pub type Refusal =

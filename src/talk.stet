@@ -39,6 +39,7 @@ fn run_command(edit connection: listener.Connection, edit line: Line, command: C
   match command {
     :feeders(feeders) => line = Line(feeders)
     :edition(recipe) => line.add_edition(recipe)
+    :bundle(name, orders) => line.add_bundle(name, orders)
   }
 
   connection.send("ok\n")
