@@ -37,3 +37,5 @@ pub fn Bundle.stack(edit self, take magazine: Magazine) {
   @slots[slot] = magazine
   @empty_slots -= 1
 }
+
+pub fn Bundle.stacked_names(self) -> List<Text> { @slots.filter_map(slot => slot?.entry.name) }

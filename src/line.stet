@@ -1,5 +1,5 @@
 // The machine, with the job that it's working on.
-import ./book { Entry, Place }
+import ./book { Book, Defect, Entry, Magazine, Place }
 import ./bundle { Bundle }
 import ./recipe { Edition, Feeder, Recipe }
 import ./refusal { Refusal, check_distinct, check_quota }
@@ -7,13 +7,22 @@ import ./refusal { Refusal, check_distinct, check_quota }
 // An entry on a bundle's list, as a caller describes it.
 pub data Order { name: Text, edition: Text }
 
+pub type Event =
+  | started(entry: Text, bundle: Text)
+  | ejected(entry: Text, bundle: Text, thickness: Int, defect: Defect)
+  | restarted(entry: Text, bundle: Text)
+  | stitched(entry: Text, bundle: Text, thickness: Int)
+  | closed(bundle: Text, entries: List<Text>)
+
 pub type Line {
   pub readonly feeders: List<Feeder> = [],  // in the order that the chain passes them
   editions: Map<Text, Frozen<Edition>> = Map(),
   bundles: List<Bundle> = [],
   bundle_numbers: Map<Text, Size> = Map(),
-  places: Map<Text, Place> = Map(),  // by the entry's name
-  waiting: Deque<Entry> = Deque(),   // the entries that haven't been started yet
+  places: Map<Text, Place> = Map(),     // by the entry's name
+  waiting: Deque<Entry> = Deque(),      // the entries that haven't been started yet
+  pub readonly chain: List<Book> = [],  // The book that's nearest to the gauge is first.
+  pub readonly steps: Int = 0,
 }
 
 // A line that has no feeders yet, and so can make nothing.
@@ -64,3 +73,47 @@ fn Line.new_entries(self, orders: [Order]) -> List<Entry> {
 
   entries
 }
+
+pub fn Line.is_idle(self) -> Bool { @waiting.is_empty() and @chain.is_empty() }
+
+// Moves the chain on by one feeder, and returns what happened.
+pub fn Line.step(edit self) -> List<Event> {
+  var events = List<Event>()
+  @steps += 1
+
+  // At most one book leaves in a step, and one can start, so a remake never has to wait.
+  if @finish_leading_book(edit events) is some(ejected) {
+    events.push(:restarted(ejected.name, @bundle_name(ejected)))
+    @chain.push(Book(ejected))
+  } else if @waiting.pop_front() is some(entry) {
+    events.push(:started(entry.name, @bundle_name(entry)))
+    @chain.push(Book(entry))
+  }
+
+  for edit book in @chain { _ = book.pass_feeder(none) }
+
+  events
+}
+
+// Takes a book off the chain if it has reached the gauge. Returns its entry if it needs a remake.
+fn Line.finish_leading_book(edit self, edit events: List<Event>) -> Entry? {
+  if not (try @chain.first()).is_gathered() { return none }
+
+  book = @chain.remove(0)
+  entry = book.entry
+  match book.finish() {
+    :ejected(defect) => {
+      events.push(:ejected(entry.name, @bundle_name(entry), book.thickness(), defect))
+      entry
+    }
+    :stitched(magazine) => {
+      events.push(:stitched(entry.name, @bundle_name(entry), book.thickness()))
+      edit bundle = @bundles[entry.place.bundle]
+      bundle.stack(magazine)
+      if bundle.is_closed() { events.push(:closed(bundle.name, bundle.stacked_names())) }
+      none
+    }
+  }
+}
+
+fn Line.bundle_name(self, entry: Entry) -> Text { @bundles[entry.place.bundle].name }

@@ -1,4 +1,5 @@
 // These tests run the real main on a simulated network and clock.
+import tasks
 import server/scenarios { checkpoint, send_sigterm, write_bytes }
 
 const feeders = "feeders news:400 north:200 south:300 cover:150\n"
@@ -10,6 +11,12 @@ fn with_server(scenario: fn()) {
 // Sends text on the named connection, which stays open, and returns what arrives within a second.
 fn send(connection: Str, text: Str) -> Text {
   write_bytes(connection, text, 1s).bytes().utf8_lossy()
+}
+
+// Sends a command that has to succeed, and returns the lines that come before its `ok`.
+fn report(connection: Str, command: Str) -> Text {
+  reply = send(connection, "{command}\n")
+  (reply.strip_suffix("ok\n") else panic("{command} got {reply}")).trim_end()
 }
 
 // Loads the feeders, and two editions that are 750 and 850 thick.
@@ -72,6 +79,51 @@ test "a bundle is taken whole or not at all" with scenarios {
     expect send("a", "bundle leeds cy:n\n") == "error duplicate bundle leeds\n"
     expect send("a", "bundle york cy:n bob:n\n") == "error duplicate entry bob\n"
     expect send("a", "bundle york cy:n\n") == "ok\n"
+  })
+}
+
+test "copies move on one feeder at each step, and their bundles close" with scenarios {
+  with_server(() => {
+    make_ready("a")
+    expect send("a", "bundle leeds ann:n bob:s\nbundle york cy:s\n") == "ok\nok\n"
+    expect report("a", "step") == "1 started ann leeds"
+    expect report("a", "step 3") == "2 started bob leeds\n3 started cy york"
+    expect report("a", "run") == """
+      5 stitched ann leeds 750
+      6 stitched bob leeds 850
+      6 closed leeds ann bob
+      7 stitched cy york 850
+      7 closed york cy
+      """
+    expect report("a", "run") == ""
+    expect report("a", "step 2") == ""
+    expect send("a", "step 0\n") == "error bad-number use 1 to 1000000\n"
+    expect send("a", "bundle hull di:n\nstep\n") == "ok\n10 started di hull\nok\n"
+  })
+}
+
+test "new feeders begin a new job, once the last is done" with scenarios {
+  with_server(() => {
+    make_ready("a")
+    expect send("a", "bundle leeds ann:n\nfeeders all:900\n") == "ok\nerror busy\n"
+    _ = report("a", "step")
+    expect send("a", "feeders all:900\n") == "error busy\n"
+    _ = report("a", "run")
+    expect send("a", "feeders all:900\nbundle leeds ann:n\n") == "ok\nerror unknown edition n\n"
+    expect send("a", "edition n 900 900 all\nbundle leeds ann:n\n") == "ok\nok\n"
+    expect report("a", "run") == "1 started ann leeds\n2 stitched ann leeds 900\n2 closed leeds ann"
+  })
+}
+
+test "clients that run at once each have their own line" with scenarios {
+  with_server(() => {
+    replies = simulate(only: [], () => tasks.map_index(3, i => {
+      send("client-{i}", "feeders all:90{i}\nedition n 900 902 all\nbundle b ann:n\nrun\n")
+    }))
+
+    for i, reply in replies {
+      expect reply == "ok\nok\nok\n1 started ann b\n2 stitched ann b 90{i}\n2 closed b ann\nok\n"
+    }
   })
 }
 

@@ -1,17 +1,25 @@
 // The text of commands and replies.
-import ./line { Order }
+import ./line { Event, Order }
 import ./recipe { Feeder, Recipe, Thickness, Tolerance, max_thickness }
 import ./refusal { Refusal }
 
 const max_name_size = 32
+const max_steps = 1_000_000
 
 table Verb | usage: Str {
   feeders  | "feeders FEEDER:THICKNESS..."
   edition  | "edition EDITION MIN MAX FEEDER..."
   bundle   | "bundle BUNDLE ENTRY:EDITION..."
+  step     | "step [COUNT]"
+  run      | "run"
 }
 
-pub type Command = feeders(List<Feeder>) | edition(Recipe) | bundle(name: Text, orders: List<Order>)
+pub type Command =
+  | feeders(List<Feeder>)
+  | edition(Recipe)
+  | bundle(name: Text, orders: List<Order>)
+  | step(count: Int)
+  | run
 
 pub type Malformed = unknown_command | usage(Text) | bad_name | bad_number(max: Int)
 
@@ -29,6 +37,9 @@ pub fn parse_command(request: Str) -> Command fails Malformed {
     (:bundle, [name, _, ..]) => {
       :bundle(parse_name(name), arguments[1..].map(word => parse_order(word)))
     }
+    (:step, []) => :step(1)
+    (:step, [count]) => :step(parse_number(count, max_steps))
+    (:run, []) => :run
     else => fail Malformed.usage(verb.usage)
   }
 }
@@ -57,6 +68,18 @@ fn parse_number(word: Str, limit: Int) -> Int {
   fail Malformed.bad_number(limit)
 }
 
+pub fn event_line(step: Int, event: Event) -> Text {
+  description = match event {
+    :started(entry, bundle) => "started {entry} {bundle}"
+    :ejected(entry, bundle, thickness, why) => "ejected {entry} {bundle} {thickness} {why.name}"
+    :restarted(entry, bundle) => "restarted {entry} {bundle}"
+    :stitched(entry, bundle, thickness) => "stitched {entry} {bundle} {thickness}"
+    :closed(bundle, entries) => "closed {bundle} {entries.join(" ")}"
+  }
+
+  "{step} {description}\n"
+}
+
 pub fn malformed_reply(malformed: Malformed) -> Text {
   match malformed {
     :unknown_command => "error unknown-command\n"
@@ -73,5 +96,6 @@ pub fn refusal_reply(refusal: Refusal) -> Text {
     :unknown(kind, name) => "error unknown {kind.name} {name}\n"
     :range_excludes(nominal) => "error range-excludes {nominal}\n"
     :range_too_wide(feeder) => "error range-too-wide {feeder}\n"
+    :busy => "error busy\n"
   }
 }

@@ -14,6 +14,7 @@ pub type Refusal =
   | too_many(Kind)
   | range_excludes(nominal: Int)
   | range_too_wide(feeder: Text)
+  | busy
 
 // Fails if a name is given twice.
 pub fn check_distinct(kind: Kind, names: [Text]) {

@@ -37,12 +37,24 @@ pub fn handle_connection(edit connection: listener.Connection) {
 
 fn run_command(edit connection: listener.Connection, edit line: Line, command: Command) {
   match command {
-    :feeders(feeders) => line = Line(feeders)
+    :feeders(feeders) => {
+      if not line.is_idle() { fail Refusal.busy }
+      line = Line(feeders)
+    }
     :edition(recipe) => line.add_edition(recipe)
     :bundle(name, orders) => line.add_bundle(name, orders)
+    :step(count) => for _ in 0..count { step(edit connection, edit line) }
+    :run => while not line.is_idle() { step(edit connection, edit line) }
   }
 
   connection.send("ok\n")
+}
+
+fn step(edit connection: listener.Connection, edit line: Line) {
+  for event in line.step() { connection.send(protocol.event_line(line.steps, event)) }
+
+  // A long run mustn't hold up other connections, or a shutdown.
+  if not tasks.yield_now() { fail listener.EndReason.aborted }
 }
 
 // The listener calls this whenever a connection ends, unless handle_connection returned normally.
