@@ -1,7 +1,8 @@
 // The machine, with the job that it's working on.
-import ./book { Book, Defect, Entry, Magazine, Place }
+import ./book { Book, Defect, Entry, Fault, Place }
 import ./bundle { Bundle }
-import ./recipe { Edition, Feeder, Recipe }
+import ./faults { Feed, PendingFaults }
+import ./recipe { Edition, Feeder, Recipe, find_feeder }
 import ./refusal { Refusal, check_distinct, check_quota }
 
 // An entry on a bundle's list, as a caller describes it.
@@ -9,6 +10,7 @@ pub data Order { name: Text, edition: Text }
 
 pub type Event =
   | started(entry: Text, bundle: Text)
+  | missed(entry: Text, bundle: Text, feeder: Text)
   | ejected(entry: Text, bundle: Text, thickness: Int, defect: Defect)
   | restarted(entry: Text, bundle: Text)
   | stitched(entry: Text, bundle: Text, thickness: Int)
@@ -22,6 +24,7 @@ pub type Line {
   places: Map<Text, Place> = Map(),     // by the entry's name
   waiting: Deque<Entry> = Deque(),      // the entries that haven't been started yet
   pub readonly chain: List<Book> = [],  // The book that's nearest to the gauge is first.
+  faults: PendingFaults = PendingFaults(),
   pub readonly steps: Int = 0,
 }
 
@@ -74,6 +77,28 @@ fn Line.new_entries(self, orders: [Order]) -> List<Entry> {
   entries
 }
 
+// Arranges a fault for the next time that a feeder adds to an entry's copy. It's refused if that
+// time might never come, so that a caller's test can't pass without its fault.
+pub fn Line.add_fault(edit self, fault: Fault, entry_name: Str, feeder_name: Str) {
+  claim if fails { identical(self, old self) }
+
+  place = @places.get(entry_name) else fail Refusal.unknown(:entry, entry_name)
+  feeder = find_feeder(@feeders, feeder_name)
+  edition = @bundles[place.bundle].entries[place.slot].edition
+  if edition.sections[feeder] == 0 { fail Refusal.not_in_edition(feeder_name) }
+
+  feed = Feed { place, feeder }
+  if not @is_still_to_come(feed) { fail Refusal.too_late(entry_name) }
+  @faults.add(feed, fault)
+}
+
+fn Line.is_still_to_come(self, feed: Feed) -> Bool {
+  match @chain.first_where(book => book.entry.place == feed.place) {
+    some(book) => book.next_feeder() <= feed.feeder or book.is_spoiled()
+    none => @bundles[feed.place.bundle].slots[feed.place.slot] is none
+  }
+}
+
 pub fn Line.is_idle(self) -> Bool { @waiting.is_empty() and @chain.is_empty() }
 
 // Moves the chain on by one feeder, and returns what happened.
@@ -90,8 +115,7 @@ pub fn Line.step(edit self) -> List<Event> {
     @chain.push(Book(entry))
   }
 
-  for edit book in @chain { _ = book.pass_feeder(none) }
-
+  @feed_books(edit events)
   events
 }
 
@@ -112,6 +136,16 @@ fn Line.finish_leading_book(edit self, edit events: List<Event>) -> Entry? {
       bundle.stack(magazine)
       if bundle.is_closed() { events.push(:closed(bundle.name, bundle.stacked_names())) }
       none
+    }
+  }
+}
+
+fn Line.feed_books(edit self, edit events: List<Event>) {
+  for edit book in @chain {
+    feeder = book.next_feeder()
+    if @faults.feed(edit book) == :miss {
+      bundle = @bundles[book.entry.place.bundle]
+      events.push(:missed(book.entry.name, bundle.name, @feeders[feeder].name))
     }
   }
 }

@@ -127,6 +127,69 @@ test "clients that run at once each have their own line" with scenarios {
   })
 }
 
+test "a missed copy is remade ahead of the list, and its bundle waits for it" with scenarios {
+  with_server(() => {
+    make_ready("a")
+    expect send("a", "bundle leeds ann:n bob:s\nbundle york cy:s\n") == "ok\nok\n"
+    expect send("a", "bundle hull di:n ed:n\nmiss ann north\n") == "ok\nok\n"
+    expect report("a", "run") == """
+      1 started ann leeds
+      2 started bob leeds
+      2 missed ann leeds north
+      3 started cy york
+      4 started di hull
+      5 ejected ann leeds 400 incomplete
+      5 restarted ann leeds
+      6 stitched bob leeds 850
+      6 started ed hull
+      7 stitched cy york 850
+      7 closed york cy
+      8 stitched di hull 750
+      9 stitched ann leeds 750
+      9 closed leeds ann bob
+      10 stitched ed hull 750
+      10 closed hull di ed
+      """
+  })
+}
+
+// Ann's copy is 950 thick with the double, which would pass as the southern edition.
+test "a copy is judged by its own edition's range, and a remake can fail too" with scenarios {
+  with_server(() => {
+    make_ready("a")
+    expect send("a", "bundle leeds ann:n\n") == "ok\n"
+    expect send("a", "double ann north\nsilent-miss ann cover\n") == "ok\nok\n"
+    expect report("a", "run") == """
+      1 started ann leeds
+      5 ejected ann leeds 950 thick
+      5 restarted ann leeds
+      9 ejected ann leeds 600 thin
+      9 restarted ann leeds
+      13 stitched ann leeds 750
+      13 closed leeds ann
+      """
+  })
+}
+
+test "a fault that might never happen is refused" with scenarios {
+  with_server(() => {
+    make_ready("a")
+    expect send("a", "bundle leeds ann:n\n") == "ok\n"
+    expect send("a", "silent-miss ann\n") == "error usage silent-miss ENTRY FEEDER\n"
+    expect send("a", "miss bob news\n") == "error unknown entry bob\n"
+    expect send("a", "miss ann sport\n") == "error unknown feeder sport\n"
+    expect send("a", "miss ann south\n") == "error not-in-edition south\n"
+    _ = report("a", "step")
+    expect send("a", "miss ann news\n") == "error too-late ann\n"
+    expect send("a", "double ann north\nstep\n") == "ok\nok\n"
+
+    // The copy is now spoiled, so its remake will come to the first feeder.
+    expect send("a", "miss ann news\n") == "ok\n"
+    expect report("a", "run").contains("9 ejected ann leeds 0 incomplete")
+    expect send("a", "miss ann cover\n") == "error too-late ann\n"
+  })
+}
+
 test "a line that isn't a command closes the connection" with scenarios {
   with_server(() => {
     unknown = write_bytes("a", "hello\n{feeders}", 1s)

@@ -1,4 +1,5 @@
 // The text of commands and replies.
+import ./book { Fault }
 import ./line { Event, Order }
 import ./recipe { Feeder, Recipe, Thickness, Tolerance, max_thickness }
 import ./refusal { Refusal }
@@ -6,18 +7,24 @@ import ./refusal { Refusal }
 const max_name_size = 32
 const max_steps = 1_000_000
 
-table Verb | usage: Str {
-  feeders  | "feeders FEEDER:THICKNESS..."
-  edition  | "edition EDITION MIN MAX FEEDER..."
-  bundle   | "bundle BUNDLE ENTRY:EDITION..."
-  step     | "step [COUNT]"
-  run      | "run"
+table Verb    | word: Str     | arguments: Str {
+  feeders     | "feeders"     | "FEEDER:THICKNESS..."
+  edition     | "edition"     | "EDITION MIN MAX FEEDER..."
+  bundle      | "bundle"      | "BUNDLE ENTRY:EDITION..."
+  miss        | "miss"        | "ENTRY FEEDER"
+  silent_miss | "silent-miss" | "ENTRY FEEDER"
+  double      | "double"      | "ENTRY FEEDER"
+  step        | "step"        | "[COUNT]"
+  run         | "run"         | ""
 }
+
+fn Verb.misused(self) -> Malformed { :usage("{@word} {@arguments}".trim_end()) }
 
 pub type Command =
   | feeders(List<Feeder>)
   | edition(Recipe)
   | bundle(name: Text, orders: List<Order>)
+  | fault(fault: Fault, entry: Text, feeder: Text)
   | step(count: Int)
   | run
 
@@ -25,7 +32,8 @@ pub type Malformed = unknown_command | usage(Text) | bad_name | bad_number(max: 
 
 pub fn parse_command(request: Str) -> Command fails Malformed {
   words = request.words().list()
-  verb = Verb.from_name(words.first() else "") else fail Malformed.unknown_command
+  verb =
+    Verb.all.first_where(known => words.first() == known.word) else fail Malformed.unknown_command
   arguments = words[1..]
   match (verb, arguments) {
     (:feeders, [_, ..]) => :feeders(arguments.map(word => parse_feeder(word)))
@@ -37,20 +45,23 @@ pub fn parse_command(request: Str) -> Command fails Malformed {
     (:bundle, [name, _, ..]) => {
       :bundle(parse_name(name), arguments[1..].map(word => parse_order(word)))
     }
+    (:miss, [entry, feeder]) => :fault(:miss, parse_name(entry), parse_name(feeder))
+    (:silent_miss, [entry, feeder]) => :fault(:silent_miss, parse_name(entry), parse_name(feeder))
+    (:double, [entry, feeder]) => :fault(:double, parse_name(entry), parse_name(feeder))
     (:step, []) => :step(1)
     (:step, [count]) => :step(parse_number(count, max_steps))
     (:run, []) => :run
-    else => fail Malformed.usage(verb.usage)
+    else => fail verb.misused()
   }
 }
 
 fn parse_feeder(word: Str) -> Feeder {
-  (name, some(thickness)) = word.cut(':') else fail Malformed.usage(Verb.feeders.usage)
+  (name, some(thickness)) = word.cut(':') else fail Verb.feeders.misused()
   Feeder { name: parse_name(name), thickness: parse_thickness(thickness) }
 }
 
 fn parse_order(word: Str) -> Order {
-  (name, some(edition)) = word.cut(':') else fail Malformed.usage(Verb.bundle.usage)
+  (name, some(edition)) = word.cut(':') else fail Verb.bundle.misused()
   Order { name: parse_name(name), edition: parse_name(edition) }
 }
 
@@ -71,6 +82,7 @@ fn parse_number(word: Str, limit: Int) -> Int {
 pub fn event_line(step: Int, event: Event) -> Text {
   description = match event {
     :started(entry, bundle) => "started {entry} {bundle}"
+    :missed(entry, bundle, feeder) => "missed {entry} {bundle} {feeder}"
     :ejected(entry, bundle, thickness, why) => "ejected {entry} {bundle} {thickness} {why.name}"
     :restarted(entry, bundle) => "restarted {entry} {bundle}"
     :stitched(entry, bundle, thickness) => "stitched {entry} {bundle} {thickness}"
@@ -97,5 +109,7 @@ pub fn refusal_reply(refusal: Refusal) -> Text {
     :range_excludes(nominal) => "error range-excludes {nominal}\n"
     :range_too_wide(feeder) => "error range-too-wide {feeder}\n"
     :busy => "error busy\n"
+    :not_in_edition(feeder) => "error not-in-edition {feeder}\n"
+    :too_late(entry) => "error too-late {entry}\n"
   }
 }

@@ -6,6 +6,7 @@ pub table Kind | quota: Int {
   edition      | 1_000
   bundle       | 100_000
   entry        | 100_000
+  fault        | 100_000
 }
 
 pub type Refusal =
@@ -15,6 +16,8 @@ pub type Refusal =
   | range_excludes(nominal: Int)
   | range_too_wide(feeder: Text)
   | busy
+  | not_in_edition(feeder: Text)
+  | too_late(entry: Text)
 
 // Fails if a name is given twice.
 pub fn check_distinct(kind: Kind, names: [Text]) {

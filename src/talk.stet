@@ -43,6 +43,7 @@ fn run_command(edit connection: listener.Connection, edit line: Line, command: C
     }
     :edition(recipe) => line.add_edition(recipe)
     :bundle(name, orders) => line.add_bundle(name, orders)
+    :fault(fault, entry, feeder) => line.add_fault(fault, entry, feeder)
     :step(count) => for _ in 0..count { step(edit connection, edit line) }
     :run => while not line.is_idle() { step(edit connection, edit line) }
   }

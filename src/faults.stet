@@ -1,0 +1,33 @@
+// The faults that a caller has asked for, and that haven't happened yet.
+import ./book { Book, Fault, Place }
+import ./refusal { check_quota }
+
+// One feeder's turn at one entry's copy.
+pub data Feed { place: Place, feeder: Size }
+
+pub type PendingFaults { queues: Map<Feed, Deque<Fault>> = Map(), pub readonly count: Int = 0 }
+
+pub fn PendingFaults.new() -> PendingFaults { PendingFaults {} }
+
+pub fn PendingFaults.add(edit self, feed: Feed, fault: Fault) {
+  check_quota(:fault, @count + 1)
+  @queues.get_or_insert(feed, Deque()).push_back(fault)
+  @count += 1
+}
+
+// Takes a book past its next feeder, and returns the fault that happened there, if any.
+pub fn PendingFaults.feed(edit self, edit book: Book) -> Fault? {
+  feed = Feed { place: book.entry.place, feeder: book.next_feeder() }
+  fault = @next(feed)
+  if not book.pass_feeder(fault) { return none }
+  @remove_next(feed)
+  fault
+}
+
+fn PendingFaults.next(self, feed: Feed) -> Fault? { (try @queues.get(feed)).first() }
+
+fn PendingFaults.remove_next(edit self, feed: Feed) {
+  @queues[feed].pop_front()
+  if @queues[feed].is_empty() { @queues.swap_remove(feed) }
+  @count -= 1
+}
