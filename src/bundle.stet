@@ -39,3 +39,12 @@ pub fn Bundle.stack(edit self, take magazine: Magazine) {
 }
 
 pub fn Bundle.stacked_names(self) -> List<Text> { @slots.filter_map(slot => slot?.entry.name) }
+
+pub fn Bundle.awaited_names(self) -> List<Text> {
+  var names = List<Text>()
+  for at, entry in @entries {
+    if @slots[at] is none { names.push(entry.name) }
+  }
+
+  names
+}

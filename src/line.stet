@@ -99,6 +99,10 @@ fn Line.is_still_to_come(self, feed: Feed) -> Bool {
   }
 }
 
+pub fn Line.bundle(self, name: Str) -> read Bundle {
+  @bundles[@bundle_numbers.get(name) else fail Refusal.unknown(:bundle, name)]
+}
+
 pub fn Line.is_idle(self) -> Bool { @waiting.is_empty() and @chain.is_empty() }
 
 // Moves the chain on by one feeder, and returns what happened.

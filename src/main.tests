@@ -190,6 +190,21 @@ test "a fault that might never happen is refused" with scenarios {
   })
 }
 
+test "a caller can look at the chain, and at what a bundle still needs" with scenarios {
+  with_server(() => {
+    make_ready("a")
+    expect send("a", "chain\nstatus leeds\n") == "ok\nerror unknown bundle leeds\n"
+    expect send("a", "bundle leeds ann:n bob:s\nmiss ann north\n") == "ok\nok\n"
+    _ = report("a", "step 4")
+    expect send("a", "chain\n") == "ok ann:cover:400 bob:south:700\n"
+    expect send("a", "status leeds\n") == "ok open ann bob\n"
+    _ = report("a", "step 2")
+    expect send("a", "chain\nstatus leeds\n") == "ok ann:north:600\nok open ann\n"
+    _ = report("a", "run")
+    expect send("a", "chain\nstatus leeds\n") == "ok\nok closed\n"
+  })
+}
+
 test "a line that isn't a command closes the connection" with scenarios {
   with_server(() => {
     unknown = write_bytes("a", "hello\n{feeders}", 1s)

@@ -1,5 +1,6 @@
 // The text of commands and replies.
-import ./book { Fault }
+import ./book { Book, Fault }
+import ./bundle { Bundle }
 import ./line { Event, Order }
 import ./recipe { Feeder, Recipe, Thickness, Tolerance, max_thickness }
 import ./refusal { Refusal }
@@ -16,6 +17,8 @@ table Verb    | word: Str     | arguments: Str {
   double      | "double"      | "ENTRY FEEDER"
   step        | "step"        | "[COUNT]"
   run         | "run"         | ""
+  chain       | "chain"       | ""
+  status      | "status"      | "BUNDLE"
 }
 
 fn Verb.misused(self) -> Malformed { :usage("{@word} {@arguments}".trim_end()) }
@@ -27,6 +30,8 @@ pub type Command =
   | fault(fault: Fault, entry: Text, feeder: Text)
   | step(count: Int)
   | run
+  | chain
+  | status(bundle: Text)
 
 pub type Malformed = unknown_command | usage(Text) | bad_name | bad_number(max: Int)
 
@@ -51,6 +56,8 @@ pub fn parse_command(request: Str) -> Command fails Malformed {
     (:step, []) => :step(1)
     (:step, [count]) => :step(parse_number(count, max_steps))
     (:run, []) => :run
+    (:chain, []) => :chain
+    (:status, [bundle]) => :status(parse_name(bundle))
     else => fail verb.misused()
   }
 }
@@ -90,6 +97,19 @@ pub fn event_line(step: Int, event: Event) -> Text {
   }
 
   "{step} {description}\n"
+}
+
+// Lists each book with the feeder that it has just passed, and its thickness so far.
+pub fn chain_reply(chain: [Book], feeders: [Feeder]) -> Text {
+  books = chain.map(book => {
+    " {book.entry.name}:{feeders[book.next_feeder() - 1].name}:{book.thickness()}"
+  })
+
+  "ok{books.join("")}\n"
+}
+
+pub fn status_reply(bundle: Bundle) -> Text {
+  if bundle.is_closed() { "ok closed\n" } else { "ok open {bundle.awaited_names().join(" ")}\n" }
 }
 
 pub fn malformed_reply(malformed: Malformed) -> Text {

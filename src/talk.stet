@@ -46,6 +46,8 @@ fn run_command(edit connection: listener.Connection, edit line: Line, command: C
     :fault(fault, entry, feeder) => line.add_fault(fault, entry, feeder)
     :step(count) => for _ in 0..count { step(edit connection, edit line) }
     :run => while not line.is_idle() { step(edit connection, edit line) }
+    :chain => return connection.send(protocol.chain_reply(line.chain, line.feeders))
+    :status(bundle) => return connection.send(protocol.status_reply(line.bundle(bundle)))
   }
 
   connection.send("ok\n")
