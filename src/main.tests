@@ -1,6 +1,6 @@
 // These tests run the real main on a simulated network and clock.
 import tasks
-import server/scenarios { checkpoint, send_sigterm, write_bytes }
+import server/scenarios { checkpoint, send_sigterm, wait, write_bytes }
 
 const feeders = "feeders news:400 north:200 south:300 cover:150\n"
 
@@ -202,6 +202,19 @@ test "a caller can look at the chain, and at what a bundle still needs" with sce
     expect send("a", "chain\nstatus leeds\n") == "ok ann:north:600\nok open ann\n"
     _ = report("a", "run")
     expect send("a", "chain\nstatus leeds\n") == "ok\nok closed\n"
+  })
+}
+
+test "only a client with a job may be silent for an hour" with scenarios {
+  with_server(() => {
+    make_ready("a")
+    expect send("b", "chain\n") == "ok\n"
+    wait(2m)
+    expect write_bytes("b", "", 1s).is_closed()
+    wait(57m)
+    expect send("a", "bundle leeds ann:n\n") == "ok\n"
+    wait(61m)
+    expect write_bytes("a", "", 1s).is_closed()
   })
 }
 

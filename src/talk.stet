@@ -9,7 +9,11 @@ import ./refusal { Refusal }
 const max_request_size = 64 << 10
 const max_job_memory = 128 << 20
 
+// A job ends with its connection, and its developer may be stopped in a debugger.
+const job_idle_timeout = 1h
+
 pub const options: listener.Options = listener.Options {
+  read_timeout: 60s,
   shutdown_timeout: 4s,
   files_per_connection: 0,
   memory_per_connection: max_job_memory,
@@ -40,6 +44,7 @@ fn run_command(edit connection: listener.Connection, edit line: Line, command: C
     :feeders(feeders) => {
       if not line.is_idle() { fail Refusal.busy }
       line = Line(feeders)
+      connection.idle_timeout = job_idle_timeout
     }
     :edition(recipe) => line.add_edition(recipe)
     :bundle(name, orders) => line.add_bundle(name, orders)
