@@ -38,8 +38,6 @@ pub fn Bundle.stack(edit self, take magazine: Magazine) {
   @empty_slots -= 1
 }
 
-pub fn Bundle.stacked_names(self) -> List<Text> { @slots.filter_map(slot => slot?.entry.name) }
-
 pub fn Bundle.awaited_names(self) -> List<Text> {
   var names = List<Text>()
   for at, entry in @entries {
@@ -47,4 +45,23 @@ pub fn Bundle.awaited_names(self) -> List<Text> {
   }
 
   names
+}
+
+// What the line reports of a bundle that has closed.
+pub type Delivery {
+  pub readonly name: Text,
+  pub readonly magazines: List<Magazine>,
+  entries: ProofOnly<List<Entry>>,
+}
+  // It has exactly one magazine for every entry on its list.
+  claim @magazines.size == @entries.size
+  claim every at, magazine in @magazines { magazine.entry == @entries[at] }
+
+pub fn Bundle.delivery(self) -> Delivery? {
+  claim (result is not none) == @is_closed()
+  claim if result is some(delivery) { delivery.name == @name and delivery.entries == @entries }
+
+  if not @is_closed() { return none }
+  magazines = @slots.map(slot => slot else panic("a closed bundle has no empty slot"))
+  Delivery { name: @name, magazines, entries: proof_only(@entries) }
 }

@@ -1,6 +1,6 @@
 // The machine, with the job that it's working on.
 import ./book { Book, Defect, Entry, Fault, Place }
-import ./bundle { Bundle }
+import ./bundle { Bundle, Delivery }
 import ./faults { Feed, PendingFaults }
 import ./recipe { Edition, Feeder, Recipe, find_feeder }
 import ./refusal { Refusal, check_distinct, check_quota }
@@ -14,7 +14,7 @@ pub type Event =
   | ejected(entry: Text, bundle: Text, thickness: Int, defect: Defect)
   | restarted(entry: Text, bundle: Text)
   | stitched(entry: Text, bundle: Text, thickness: Int)
-  | closed(bundle: Text, entries: List<Text>)
+  | closed(Delivery)
 
 pub type Line {
   pub readonly feeders: List<Feeder> = [],  // in the order that the chain passes them
@@ -138,7 +138,7 @@ fn Line.finish_leading_book(edit self, edit events: List<Event>) -> Entry? {
       events.push(:stitched(entry.name, @bundle_name(entry), book.thickness()))
       edit bundle = @bundles[entry.place.bundle]
       bundle.stack(magazine)
-      if bundle.is_closed() { events.push(:closed(bundle.name, bundle.stacked_names())) }
+      if bundle.delivery() is some(delivery) { events.push(:closed(delivery)) }
       none
     }
   }

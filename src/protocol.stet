@@ -93,7 +93,9 @@ pub fn event_line(step: Int, event: Event) -> Text {
     :ejected(entry, bundle, thickness, why) => "ejected {entry} {bundle} {thickness} {why.name}"
     :restarted(entry, bundle) => "restarted {entry} {bundle}"
     :stitched(entry, bundle, thickness) => "stitched {entry} {bundle} {thickness}"
-    :closed(bundle, entries) => "closed {bundle} {entries.join(" ")}"
+    :closed(delivery) => {
+      "closed {delivery.name} {delivery.magazines.map(magazine => magazine.entry.name).join(" ")}"
+    }
   }
 
   "{step} {description}\n"
