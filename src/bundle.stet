@@ -30,8 +30,8 @@ pub fn Bundle.is_closed(self) -> Bool {
 }
 
 pub fn Bundle.stack(edit self, take magazine: Magazine) {
-  require @entries.get(magazine.entry.place.slot) == magazine.entry
-  require @slots[magazine.entry.place.slot] is none
+  proved require @entries.get(magazine.entry.place.slot) == magazine.entry
+  proved require @slots[magazine.entry.place.slot] is none
 
   slot = magazine.entry.place.slot
   @slots[slot] = magazine

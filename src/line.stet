@@ -27,6 +27,29 @@ pub type Line {
   faults: PendingFaults = PendingFaults(),
   pub readonly steps: Int = 0,
 }
+  // No copy is forgotten or made twice: each entry is waiting, on the chain or in its bundle.
+  claim every number, bundle in @bundles {
+    every slot, magazine in bundle.slots {
+      @waiting.count(entry => is_at(entry, number, slot))
+          + @chain.count(book => is_at(book.entry, number, slot))
+        == if magazine is none { 1 } else { 0 }
+    }
+  }
+  // Nothing is made that wasn't ordered.
+  claim every entry in @waiting { is_listed(entry, @bundles) }
+  claim every book in @chain { is_listed(book.entry, @bundles) }
+  // A bundle's list is never dropped or changed.
+  claim every method {
+    every number, bundle in old @bundles { @bundles.get(number)?.entries == bundle.entries }
+  }
+
+spec fn is_at(entry: Entry, bundle: Int, slot: Int) -> Bool {
+  entry.place.bundle == bundle and entry.place.slot == slot
+}
+
+spec fn is_listed(entry: Entry, bundles: [Bundle]) -> Bool {
+  bundles.get(entry.place.bundle) is some(bundle) and bundle.entries.get(entry.place.slot) == entry
+}
 
 // A line that has no feeders yet, and so can make nothing.
 pub fn Line.empty() -> Line { Line {} }
@@ -49,13 +72,18 @@ pub fn Line.add_edition(edit self, recipe: Recipe) {
 pub fn Line.add_bundle(edit self, name: Str, orders: [Order]) {
   require not orders.is_empty()
   claim if fails { identical(self, old self) }
+  claim if succeeds {
+    @bundles.last() is some(added) and is_list_for(added.entries, orders, @editions)
+  }
 
   if @bundle_numbers.has(name) { fail Refusal.duplicate(:bundle, name) }
   check_quota(:bundle, @bundles.size + 1)
   check_quota(:entry, @places.size + orders.size)
   entries = @new_entries(orders)
 
-  for entry in entries {
+  for at, entry in entries {
+    invariant @waiting.into_list() == (old @waiting).into_list() + entries[..at]
+
     @places[entry.name] = entry.place
     @waiting.push_back(entry)
   }
@@ -66,15 +94,42 @@ pub fn Line.add_bundle(edit self, name: Str, orders: [Order]) {
 
 // Returns the list for the next bundle.
 fn Line.new_entries(self, orders: [Order]) -> List<Entry> {
+  claim if succeeds {
+    is_list_for(result, orders, @editions) and fills(result, @bundles.size)
+  }
+
   check_distinct(:entry, orders.map(order => order.name))
   var entries = List<Entry>()
   for slot, order in orders {
+    invariant is_list_for(entries, orders[..slot], @editions) and fills(entries, @bundles.size)
+
     if @places.has(order.name) { fail Refusal.duplicate(:entry, order.name) }
     edition = @editions.get(order.edition) else fail Refusal.unknown(:edition, order.edition)
     entries.push(Entry { name: order.name, place: Place { bundle: @bundles.size, slot }, edition })
   }
 
   entries
+}
+
+// Each entry has the name and the edition that were ordered.
+spec fn is_list_for(
+  entries: [Entry],
+  orders: [Order],
+  editions: Map<Text, Frozen<Edition>>,
+) -> Bool {
+  entries.size == orders.size and every at, entry in entries {
+    entry.name == orders[at].name and editions.get(orders[at].edition) == entry.edition
+  }
+}
+
+// The entries take one slot each in that bundle, in order.
+spec fn fills(entries: [Entry], bundle: Int) -> Bool {
+  (every slot, entry in entries { is_at(entry, bundle, slot) }) and every number: Int {
+    every slot: Int {
+      entries.count(entry => is_at(entry, number, slot))
+        == if number == bundle and 0 <= slot < entries.size { 1 } else { 0 }
+    }
+  }
 }
 
 // Arranges a fault for the next time that a feeder adds to an entry's copy. It's refused if that
@@ -103,45 +158,54 @@ pub fn Line.bundle(self, name: Str) -> read Bundle {
   @bundles[@bundle_numbers.get(name) else fail Refusal.unknown(:bundle, name)]
 }
 
-pub fn Line.is_idle(self) -> Bool { @waiting.is_empty() and @chain.is_empty() }
+pub fn Line.is_idle(self) -> Bool {
+  // The line isn't done until every entry of every bundle has its magazine.
+  claim if result {
+    every bundle in @bundles {
+      every slot in bundle.slots { slot is not none }
+    }
+  }
+
+  @waiting.is_empty() and @chain.is_empty()
+}
 
 // Moves the chain on by one feeder, and returns what happened.
 pub fn Line.step(edit self) -> List<Event> {
   var events = List<Event>()
   @steps += 1
-
-  // At most one book leaves in a step, and one can start, so a remake never has to wait.
-  if @finish_leading_book(edit events) is some(ejected) {
-    events.push(:restarted(ejected.name, @bundle_name(ejected)))
-    @chain.push(Book(ejected))
-  } else if @waiting.pop_front() is some(entry) {
-    events.push(:started(entry.name, @bundle_name(entry)))
-    @chain.push(Book(entry))
-  }
-
+  if @chain.first() is some(book) and book.is_gathered() { @finish_leading_book(edit events) }
+  if @has_room_to_start() { @start_next_entry(edit events) }
   @feed_books(edit events)
   events
 }
 
-// Takes a book off the chain if it has reached the gauge. Returns its entry if it needs a remake.
-fn Line.finish_leading_book(edit self, edit events: List<Event>) -> Entry? {
-  if not (try @chain.first()).is_gathered() { return none }
-
+fn Line.finish_leading_book(edit self, edit events: List<Event>) {
   book = @chain.remove(0)
   entry = book.entry
+  edit bundle = @bundles[entry.place.bundle]
   match book.finish() {
     :ejected(defect) => {
-      events.push(:ejected(entry.name, @bundle_name(entry), book.thickness(), defect))
-      entry
+      events.push(:ejected(entry.name, bundle.name, book.thickness(), defect))
+
+      // At most one book leaves in a step, and one can start, so a remake never has to wait.
+      @chain.push(Book(entry))
+      events.push(:restarted(entry.name, bundle.name))
     }
     :stitched(magazine) => {
-      events.push(:stitched(entry.name, @bundle_name(entry), book.thickness()))
-      edit bundle = @bundles[entry.place.bundle]
+      events.push(:stitched(entry.name, bundle.name, book.thickness()))
       bundle.stack(magazine)
       if bundle.delivery() is some(delivery) { events.push(:closed(delivery)) }
-      none
     }
   }
+}
+
+// The start of the chain is free unless a remake has just taken it.
+fn Line.has_room_to_start(self) -> Bool { @chain.last()?.next_feeder() != 0 }
+
+fn Line.start_next_entry(edit self, edit events: List<Event>) {
+  entry = @waiting.pop_front() else return
+  events.push(:started(entry.name, @bundles[entry.place.bundle].name))
+  @chain.push(Book(entry))
 }
 
 fn Line.feed_books(edit self, edit events: List<Event>) {
@@ -153,5 +217,3 @@ fn Line.feed_books(edit self, edit events: List<Event>) {
     }
   }
 }
-
-fn Line.bundle_name(self, entry: Entry) -> Text { @bundles[entry.place.bundle].name }
