@@ -24,6 +24,13 @@ pub fn PendingFaults.feed(edit self, edit book: Book) -> Fault? {
   fault
 }
 
+// Returns whether a fault is waiting for the book at a feeder that it has yet to pass.
+pub fn PendingFaults.will_spoil(self, book: Book) -> Bool {
+  any feeder in book.next_feeder()..book.entry.edition.sections.size {
+    @queues.has(Feed { place: book.entry.place, feeder })
+  }
+}
+
 fn PendingFaults.next(self, feed: Feed) -> Fault? { (try @queues.get(feed)).first() }
 
 fn PendingFaults.remove_next(edit self, feed: Feed) {

@@ -149,7 +149,7 @@ pub fn Line.add_fault(edit self, fault: Fault, entry_name: Str, feeder_name: Str
 
 fn Line.is_still_to_come(self, feed: Feed) -> Bool {
   match @chain.first_where(book => book.entry.place == feed.place) {
-    some(book) => book.next_feeder() <= feed.feeder or book.is_spoiled()
+    some(book) => book.next_feeder() <= feed.feeder or book.is_spoiled() or @faults.will_spoil(book)
     none => @bundles[feed.place.bundle].slots[feed.place.slot] is none
   }
 }

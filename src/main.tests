@@ -218,6 +218,16 @@ test "only a client with a job may be silent for an hour" with scenarios {
   })
 }
 
+test "a fault can be sent for a remake that a pending fault will cause" with scenarios {
+  with_server(() => {
+    make_ready("a")
+    expect send("a", "bundle leeds ann:n\nsilent-miss ann north\n") == "ok\nok\n"
+    _ = report("a", "step")
+    expect send("a", "miss ann news\n") == "ok\n"
+    expect report("a", "run").contains("5 missed ann leeds news")
+  })
+}
+
 test "a line that isn't a command closes the connection" with scenarios {
   with_server(() => {
     unknown = write_bytes("a", "hello\n{feeders}", 1s)
