@@ -7,7 +7,7 @@ import ./protocol { Command }
 import ./refusal { Refusal }
 
 const max_request_size = 64 << 10
-const max_job_memory = 128 << 20
+const max_job_memory = 64 << 20  // measured with every quota full, as in test/largest.py
 
 // A job ends with its connection, and its developer may be stopped in a debugger.
 const job_idle_timeout = 1h
@@ -17,7 +17,7 @@ pub const options: listener.Options = listener.Options {
   shutdown_timeout: 4s,
   files_per_connection: 0,
   memory_per_connection: max_job_memory,
-  limits: tasks.Limits { cpu: :per_slice(10s), memory: max_job_memory },
+  limits: tasks.Limits { cpu: :per_slice(10s), memory: 2 * max_job_memory },
 }
 
 pub fn handle_connection(edit connection: listener.Connection) {

@@ -1,0 +1,109 @@
+#!/usr/bin/env python3
+"""Runs the largest jobs that the quotas allow through the built server, over real sockets."""
+import collections
+import concurrent.futures
+import os
+import socket
+import subprocess
+
+FEEDERS, EDITIONS, ENTRIES, FAULTS = 64, 1_000, 100_000, 100_000
+PORT = int(os.environ["PORT"])
+
+
+class Client:
+    def __init__(self):
+        self.socket = socket.create_connection(("127.0.0.1", PORT), timeout=120)
+        self.replies = self.socket.makefile("r")
+
+    def send(self, commands):
+        self.socket.sendall("".join(command + "\n" for command in commands).encode())
+
+    def ask(self, command):
+        self.send([command])
+        return self.replies.readline().rstrip("\n")
+
+    def load(self, commands):
+        for start in range(0, len(commands), 1000):
+            batch = commands[start:start + 1000]
+            self.send(batch)
+            for command in batch:
+                reply = self.replies.readline()
+                assert reply == "ok\n", (command[:80], reply)
+
+    def run(self):
+        """Returns how many events there were of each kind, and each closed bundle's entries."""
+        self.send(["run"])
+        counts, closed = collections.Counter(), {}
+        while (line := self.replies.readline()) != "ok\n":
+            _, kind, name, *rest = line.split()
+            counts[kind] += 1
+            if kind == "closed":
+                closed[name] = rest
+        return counts, closed
+
+
+def longest_names(letter, count):
+    return [f"{letter}{number:031}" for number in range(count)]
+
+
+feeders = longest_names("f", FEEDERS)
+editions = longest_names("e", EDITIONS)
+
+
+def ready_client():
+    client = Client()
+    client.load(["feeders " + " ".join(f"{feeder}:100" for feeder in feeders)])
+    client.load([f"edition {edition} 6350 6450 {' '.join(feeders)}" for edition in editions])
+    return client
+
+
+def every_quota_at_once():
+    client = ready_client()
+    entries, bundles = longest_names("r", ENTRIES), longest_names("b", ENTRIES)
+    kinds = ["miss", "silent-miss", "double"]
+    client.load([f"bundle {bundles[i]} {entries[i]}:{editions[i % EDITIONS]}" for i in range(ENTRIES)])
+    client.load([f"{kinds[i % 3]} {entries[i]} {feeders[i % FEEDERS]}" for i in range(FAULTS)])
+    assert client.ask(f"edition more 100 100 {feeders[0]}") == f"error quota edition {EDITIONS}"
+    assert client.ask(f"bundle more more:{editions[0]}") == f"error quota bundle {ENTRIES}"
+    assert client.ask(f"miss {entries[0]} {feeders[0]}") == f"error quota fault {FAULTS}"
+
+    counts, closed = client.run()
+    assert counts["stitched"] == counts["closed"] == ENTRIES and counts["ejected"] == FAULTS
+    assert closed == {bundle: [entry] for bundle, entry in zip(bundles, entries)}
+    assert client.ask("step 1000000") == "ok"
+
+
+def largest_bundles():
+    client = Client()
+    client.load(["feeders f:1", "edition e 1 1 f"])
+    entries = [f"{number:05}" for number in range(ENTRIES)]
+    lists = {f"b{start}": entries[start:start + 8190] for start in range(0, ENTRIES, 8190)}
+    client.load([f"bundle {name} {':e '.join(listed)}:e" for name, listed in lists.items()])
+    assert client.ask("bundle more more:e") == f"error quota entry {ENTRIES}"
+    assert client.ask("status b0") == "ok open " + " ".join(lists["b0"])
+    assert client.run()[1] == lists
+
+
+def every_fault_on_one_copy():
+    client = ready_client()
+    client.load([f"bundle b ann:{editions[0]}"] + [f"double ann {feeders[-1]}"] * FAULTS)
+    counts, closed = client.run()
+    assert counts["ejected"] == FAULTS and closed == {"b": ["ann"]}
+
+
+def main():
+    command = [os.environ["PROGRAM"], "--listen", f"127.0.0.1:{PORT}"]
+    server = subprocess.Popen(command, stdout=subprocess.PIPE)
+    try:
+        assert server.stdout.readline().startswith(b"listening on")
+        jobs = [every_quota_at_once, largest_bundles, every_fault_on_one_copy]
+        with concurrent.futures.ThreadPoolExecutor() as pool:
+            list(pool.map(lambda job: job(), jobs))
+        server.terminate()
+        assert server.wait(10) == 0
+    finally:
+        server.kill()
+
+
+if __name__ == "__main__":
+    main()
