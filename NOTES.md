@@ -16,3 +16,12 @@
 5. No copy is forgotten: an ejected one is remade for its own bundle, and the line isn't done until every bundle has closed.
 6. A good copy is never thrown away.
 7. A refused command changes nothing.
+
+## Other rules
+- Names are case-sensitive. An entry's name is unique in the whole job, even after its bundle has closed.
+- A bundle may mix editions. It needs at least one entry, and its list has to fit on one line.
+- Editions and bundles can be added while copies are on the chain, but can't be changed or removed.
+- Sections are gathered in the order of the feeders, whatever order a recipe names them in.
+- A new job forgets the last one's editions and bundles, and counts its steps from 1 again. Steps of an empty chain are counted too.
+- A copy with a detected miss rides on to the gauge, and is ejected even if its thickness is in range.
+- Several faults for the same entry and feeder happen in the order that they were sent, each to a different copy. There's no limit on remakes.

@@ -1,6 +1,93 @@
 # Magazine binding line
 
-A TCP server that plays a gathering and stitching machine, for the developers of its job software.
+A TCP server that plays a gathering and stitching machine, for the developers of its job software. A row of feeders drops folded sections onto a moving chain, to build several regional editions in one run. You send recipes and bundle lists, and make feeders miss or double. The line gauges each copy, ejects the bad ones, remakes them, and reports each bundle as it closes.
 
     stet build
     tmp/main --listen 127.0.0.1:9000
+
+Each connection gets its own machine, which lasts until it disconnects. The chain moves only when it's told to, so the same commands always get the same replies. Nothing is saved, and there's no sign-in.
+
+## A first job
+Connect, for example with `nc 127.0.0.1 9000`, and send:
+
+    feeders news:400 north:200 south:300 cover:150
+    edition northern 700 800 news north cover
+    edition southern 800 900 news south cover
+    bundle leeds ann:northern bob:northern
+    bundle dover cy:southern
+    miss ann north
+    double cy cover
+    run
+
+The first seven commands each get `ok`, and `run` gets:
+
+    1 started ann leeds
+    2 started bob leeds
+    2 missed ann leeds north
+    3 started cy dover
+    5 ejected ann leeds 400 incomplete
+    5 restarted ann leeds
+    6 stitched bob leeds 750
+    7 ejected cy dover 1000 thick
+    7 restarted cy dover
+    9 stitched ann leeds 750
+    9 closed leeds ann bob
+    11 stitched cy dover 850
+    11 closed dover cy
+    ok
+
+## Protocol
+A command is one line of words. Its reply is any number of events, and then one line that begins with `ok` or `error`. Blank lines are ignored. A name is 1 to 32 of `A-Z a-z 0-9 - _ .`, and a thickness is 1 to 1000000 micrometers.
+
+| Command | What it does |
+|-|-|
+| `feeders FEEDER:THICKNESS...` | Begins a new job, with these feeders in the order that the chain passes them. |
+| `edition EDITION MIN MAX FEEDER...` | Adds a recipe: the thickness range, with both ends included, and the feeders that each add one section. |
+| `bundle BUNDLE ENTRY:EDITION...` | Adds a bundle to the end of the job, with an entry for each copy. |
+| `miss ENTRY FEEDER` | The next time that the feeder should add to that copy, it drops nothing, and its sensor detects that. |
+| `silent-miss ENTRY FEEDER` | The same, but the sensor doesn't notice. |
+| `double ENTRY FEEDER` | The feeder drops two sections, and the sensor doesn't notice. |
+| `step [COUNT]` | Moves the chain on by one feeder, or by up to 1000000. |
+| `run` | Moves the chain until every bundle has closed. |
+| `chain` | Replies `ok ENTRY:FEEDER:THICKNESS...`, with each copy on the chain, the feeder that it has just passed and its thickness so far. |
+| `status BUNDLE` | Replies `ok closed`, or `ok open ENTRY...` with the entries that it still needs. |
+
+In each step, the copy that has passed the last feeder is gauged and leaves the chain, one copy starts, and every copy passes its next feeder. An event begins with the number of its step.
+
+| Event | What happened |
+|-|-|
+| `started ENTRY BUNDLE` | An entry's first copy went onto the chain. |
+| `missed ENTRY BUNDLE FEEDER` | A sensor detected a miss. Later feeders skip this copy. |
+| `ejected ENTRY BUNDLE THICKNESS WHY` | The copy was `thin`, `thick`, or `incomplete` after a detected miss. |
+| `restarted ENTRY BUNDLE` | Its replacement went onto the chain, ahead of the entries that are waiting. |
+| `stitched ENTRY BUNDLE THICKNESS` | A good copy went to its bundle. |
+| `closed BUNDLE ENTRY...` | The bundle is complete. These are its copies, in the order of its list. |
+
+| Error | Why |
+|-|-|
+| `usage ...`, `bad-name ...`, `bad-number ...` | An argument is malformed. The rest of the line is a hint for people. |
+| `unknown KIND NAME`, `duplicate KIND NAME` | That `feeder`, `edition`, `bundle` or `entry` doesn't exist, or was given twice. |
+| `range-excludes THICKNESS` | The range would eject a perfect copy, which is this thick. |
+| `range-too-wide FEEDER` | The range would pass a copy for which this feeder had missed or doubled. |
+| `not-in-edition FEEDER`, `too-late ENTRY` | The fault wouldn't happen: the copy doesn't use that feeder, or is past it with no remake to come. |
+| `busy` | A new job can't begin while a bundle is open. Reconnect to abandon a job. |
+| `quota KIND LIMIT` | A job holds up to 64 feeders, 1000 editions, and 100000 each of bundles, entries and pending faults. |
+| `unknown-command`, `line-too-long`, `server-full` | These close the connection. A line may be up to 64 KiB. |
+
+A silent connection is closed after a minute, or after an hour once it has begun a job.
+
+## What's proved, and what's tested
+Proved, for every job and every set of faults:
+- A copy outside its own edition's thickness range is never stitched.
+- After a detected miss, later feeders add nothing to that copy.
+- A stitched copy has exactly one of each of its edition's sections and no others, and such a copy is never ejected.
+- A bundle closes only with exactly one stitched copy for every entry on its list, in the edition that was ordered.
+- Each entry is always in exactly one place: waiting, on the chain or in its bundle. So the line is never idle while a bundle is open.
+- An edition, a bundle or a fault that's refused leaves the line as it was.
+
+Only tested:
+- That `run` comes to an end, that every accepted fault happens, and which events come in which step. These are compared with a plain model.
+- Reading commands, writing replies, beginning a new job, timeouts and shutdown.
+- The quotas. The largest jobs take a few seconds and about 64 MB.
+
+Indexes and arithmetic that aren't proved safe are checked at run time, as is the rule that a copy passes every feeder before it's gauged. A failure there would end only that connection.
