@@ -115,6 +115,15 @@ test "new feeders begin a new job, once the last is done" with scenarios {
   })
 }
 
+test "feeders that are refused leave the last job in place" with scenarios {
+  with_server(() => {
+    make_ready("a")
+    expect send("a", "feeders all:1 all:2\n") == "error duplicate feeder all\n"
+    expect send("a", "bundle leeds ann:n\n") == "ok\n"
+    expect report("a", "run").contains("5 stitched ann leeds 750")
+  })
+}
+
 test "clients that run at once each have their own line" with scenarios {
   with_server(() => {
     replies = simulate(only: [], () => tasks.map_index(3, i => {
