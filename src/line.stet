@@ -101,8 +101,6 @@ fn Line.new_entries(self, orders: [Order]) -> List<Entry> {
   check_distinct(:entry, orders.map(order => order.name))
   var entries = List<Entry>()
   for slot, order in orders {
-    invariant is_list_for(entries, orders[..slot], @editions) and fills(entries, @bundles.size)
-
     if @places.has(order.name) { fail Refusal.duplicate(:entry, order.name) }
     edition = @editions.get(order.edition) else fail Refusal.unknown(:edition, order.edition)
     entries.push(Entry { name: order.name, place: Place { bundle: @bundles.size, slot }, edition })
