@@ -3,7 +3,7 @@ import ./book { Book, Defect, Entry, Fault, Place }
 import ./bundle { Bundle, Delivery }
 import ./faults { Feed, PendingFaults }
 import ./recipe { Edition, Feeder, Recipe, find_feeder }
-import ./refusal { Refusal, check_distinct, check_quota }
+import ./refusal { Kind, Refusal, check_distinct, check_quota }
 
 // An entry on a bundle's list, as a caller describes it.
 pub data Order { name: Text, edition: Text }
@@ -38,6 +38,11 @@ pub type Line {
   // Nothing is made that wasn't ordered.
   claim every entry in @waiting { is_listed(entry, @bundles) }
   claim every book in @chain { is_listed(book.entry, @bundles) }
+  // The feeders never change, and nor does an edition once it has been added.
+  claim every method {
+    @feeders == old @feeders
+      and every name, edition in old @editions { @editions.get(name) == edition }
+  }
   // A bundle's list is never dropped or changed.
   claim every method {
     every number, bundle in old @bundles { @bundles.get(number)?.entries == bundle.entries }
@@ -62,7 +67,20 @@ pub fn Line.new(take feeders: List<Feeder>) -> Line {
 
 // An edition can't be redefined, so a copy's recipe and range never change while it's being made.
 pub fn Line.add_edition(edit self, recipe: Recipe) {
+  claim succeeds
+    == (not (old @editions).has(recipe.name)
+      and (old @editions).size < Kind.edition.quota
+      and recipe.is_workable(@feeders))
   claim if fails { identical(self, old self) }
+
+  // The edition that's kept under the recipe's name is the one that the recipe describes.
+  claim if succeeds {
+    @editions.get(recipe.name) is some(added) and recipe.describes(added, @feeders)
+  }
+
+  // Nothing else changes.
+  claim every name, _ in @editions { name == recipe.name or (old @editions).has(name) }
+  claim identical(self, Line { ..old self, editions: @editions })
 
   if @editions.has(recipe.name) { fail Refusal.duplicate(:edition, recipe.name) }
   check_quota(:edition, @editions.size + 1)

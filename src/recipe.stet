@@ -28,16 +28,34 @@ pub type Edition {
         and @sections.sum() + section > @tolerance.high)
   }
 
-pub fn Edition.new(recipe: Recipe, feeders: [Feeder]) -> Edition fails Refusal {
-  claim if succeeds {
-    result.tolerance == recipe.tolerance and result.sections.size == feeders.size
-  }
+// The edition has the recipe's range, and a section from just the feeders that the recipe names.
+pub spec fn Recipe.describes(self, edition: Edition, feeders: [Feeder]) -> Bool {
+  edition.tolerance == @tolerance
+    and edition.sections.size == feeders.size
+    and every at, feeder in feeders { edition.sections[at] == @section_from(feeder) }
+}
 
-  claim if succeeds {
-    every at, feeder in feeders {
-      result.sections[at] == if recipe.feeders.has(feeder.name) { feeder.thickness } else { 0 }
+// The recipe names real feeders, once each, and its range passes a perfect copy but no copy with
+// one section too few or too many.
+pub spec fn Recipe.is_workable(self, feeders: [Feeder]) -> Bool {
+  perfect = feeders.map(feeder => @section_from(feeder)).sum()
+  @feeders.all_distinct(name => name)
+    and (every name in @feeders { feeders.any(feeder => feeder.name == name) })
+    and @tolerance.low <= perfect <= @tolerance.high
+    and every feeder in feeders {
+      if @feeders.has(feeder.name) {
+        perfect - feeder.thickness < @tolerance.low and perfect + feeder.thickness > @tolerance.high
+      }
     }
-  }
+}
+
+spec fn Recipe.section_from(self, feeder: Feeder) -> Int {
+  if @feeders.has(feeder.name) { feeder.thickness } else { 0 }
+}
+
+pub fn Edition.new(recipe: Recipe, feeders: [Feeder]) -> Edition fails Refusal {
+  claim succeeds == recipe.is_workable(feeders)
+  claim if succeeds { recipe.describes(result, feeders) }
 
   check_distinct(:feeder, recipe.feeders)
   for name in recipe.feeders { _ = find_feeder(feeders, name) }

@@ -21,6 +21,8 @@ pub type Refusal =
 
 // Fails if a name is given twice.
 pub fn check_distinct(kind: Kind, names: [Text]) {
+  claim succeeds == names.all_distinct(name => name)
+
   var seen = Set<Text>()
   for name in names {
     if not seen.add(name) { fail Refusal.duplicate(kind, name) }
