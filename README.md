@@ -83,7 +83,8 @@ Proved, for every job and every set of faults:
 - After a detected miss, later feeders add nothing to that copy.
 - A stitched copy has exactly one of each of its edition's sections and no others, and such a copy is never ejected.
 - A bundle closes only with exactly one stitched copy for every entry on its list, in the edition that was ordered.
-- Each entry is always in exactly one place: waiting, on the chain or in its bundle. So the line is never idle while a bundle is open.
+- Within a job, a bundle keeps its name and its list, a stacked magazine stays stacked, and a closed bundle stays closed.
+- Each entry is always in exactly one place: waiting, on the chain or in its bundle. The line is idle just when every bundle has closed.
 - An edition, a bundle or a fault that's refused leaves the line as it was.
 
 Only tested:

@@ -14,6 +14,14 @@ pub type Bundle {
     if slot is some(magazine) { magazine.entry == @entries[at] }
   }
 
+// The bundle has the same name and list as it had earlier, and every magazine that was stacked
+// then.
+pub spec fn Bundle.keeps(self, earlier: Bundle) -> Bool {
+  @name == earlier.name
+    and @entries == earlier.entries
+    and every at, slot in earlier.slots { slot is none or @slots[at] == slot }
+}
+
 pub fn Bundle.new(name: Str, take entries: List<Entry>) -> Bundle {
   claim result.entries == entries and every slot in result.slots { slot is none }
 

@@ -43,9 +43,15 @@ pub type Line {
     @feeders == old @feeders
       and every name, edition in old @editions { @editions.get(name) == edition }
   }
-  // A bundle's list is never dropped or changed.
+  // A bundle is never dropped, and never loses anything.
   claim every method {
-    every number, bundle in old @bundles { @bundles.get(number)?.entries == bundle.entries }
+    every number, bundle in old @bundles { @bundles.get(number) is some(now) and now.keeps(bundle) }
+  }
+  // A closed bundle stays closed, with the same magazines.
+  claim every method {
+    every number, bundle in old @bundles {
+      if bundle.is_closed() { @bundles.get(number) == bundle }
+    }
   }
 
 spec fn is_at(entry: Entry, bundle: Int, slot: Int) -> Bool {
@@ -175,11 +181,9 @@ pub fn Line.bundle(self, name: Str) -> read Bundle {
 }
 
 pub fn Line.is_idle(self) -> Bool {
-  // The line isn't done until every entry of every bundle has its magazine.
-  claim if result {
-    every bundle in @bundles {
-      every slot in bundle.slots { slot is not none }
-    }
+  // The line is done when every entry of every bundle has its magazine, and not before.
+  claim result == every bundle in @bundles {
+    every slot in bundle.slots { slot is not none }
   }
 
   @waiting.is_empty() and @chain.is_empty()
