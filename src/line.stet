@@ -38,6 +38,17 @@ pub type Line {
   // Nothing is made that wasn't ordered.
   claim every entry in @waiting { is_listed(entry, @bundles) }
   claim every book in @chain { is_listed(book.entry, @bundles) }
+  // A name leads to the bundle or the entry that has it, so no two of them share one.
+  claim every name, number in @bundle_numbers { @bundles.get(number)?.name == name }
+  claim every number, bundle in @bundles { @bundle_numbers.get(bundle.name) == number }
+  claim every name, place in @places {
+    @bundles.get(place.bundle) is some(bundle) and bundle.entries.get(place.slot)?.name == name
+  }
+  claim every number, bundle in @bundles {
+    every slot, entry in bundle.entries {
+      is_at(entry, number, slot) and @places.get(entry.name) == entry.place
+    }
+  }
   // The feeders never change, and nor does an edition once it has been added.
   claim every method {
     @feeders == old @feeders
@@ -95,9 +106,16 @@ pub fn Line.add_edition(edit self, recipe: Recipe) {
 
 pub fn Line.add_bundle(edit self, name: Str, orders: [Order]) {
   require not orders.is_empty()
+  claim succeeds == ((old self).has_room_for(name, orders) and (old self).can_make(orders))
   claim if fails { identical(self, old self) }
+
+  // The job has one more bundle, which is the one that was ordered and is still open.
   claim if succeeds {
-    @bundles.last() is some(added) and is_list_for(added.entries, orders, @editions)
+    @bundles.last() is some(added)
+      and @bundles == old @bundles + [added]
+      and added.name == name
+      and is_list_for(added.entries, orders, @editions)
+      and not added.is_closed()
   }
 
   if @bundle_numbers.has(name) { fail Refusal.duplicate(:bundle, name) }
@@ -118,6 +136,7 @@ pub fn Line.add_bundle(edit self, name: Str, orders: [Order]) {
 
 // Returns the list for the next bundle.
 fn Line.new_entries(self, orders: [Order]) -> List<Entry> {
+  claim succeeds == @can_make(orders)
   claim if succeeds {
     is_list_for(result, orders, @editions) and fills(result, @bundles.size)
   }
@@ -131,6 +150,19 @@ fn Line.new_entries(self, orders: [Order]) -> List<Entry> {
   }
 
   entries
+}
+
+// The bundle's name is free, and the job would stay within its quotas.
+spec fn Line.has_room_for(self, name: Str, orders: [Order]) -> Bool {
+  not @bundle_numbers.has(name)
+    and @bundles.size < Kind.bundle.quota
+    and @places.size + orders.size <= Kind.entry.quota
+}
+
+// Each order has a new name, and is for a known edition.
+spec fn Line.can_make(self, orders: [Order]) -> Bool {
+  orders.all_distinct(order => order.name)
+    and every order in orders { not @places.has(order.name) and @editions.has(order.edition) }
 }
 
 // Each entry has the name and the edition that were ordered.
@@ -177,6 +209,9 @@ fn Line.is_still_to_come(self, feed: Feed) -> Bool {
 }
 
 pub fn Line.bundle(self, name: Str) -> read Bundle {
+  claim succeeds == @bundles.any(bundle => bundle.name == name)
+  claim if succeeds { result.name == name and @bundles.has(result) }
+
   @bundles[@bundle_numbers.get(name) else fail Refusal.unknown(:bundle, name)]
 }
 
