@@ -86,6 +86,7 @@ Proved, for every job and every set of faults:
 - A bundle closes only with exactly one stitched copy for every entry on its list, in the edition that was ordered.
 - Within a job, a bundle keeps its name and its list, a stacked magazine stays stacked, and a closed bundle stays closed.
 - Each entry is always in exactly one place: waiting, on the chain or in its bundle. The line is idle just when every bundle has closed.
+- There's at most one copy at each feeder, and the chain holds them in the order of the feeders. A copy passes every feeder before it's gauged.
 - An edition, a bundle or a fault that's refused leaves the line as it was.
 
 Only tested:
@@ -93,4 +94,4 @@ Only tested:
 - Reading commands, writing replies, beginning a new job, timeouts and shutdown.
 - The quotas. The largest jobs take a few seconds and about 64 MB.
 
-Indexes and arithmetic that aren't proved safe are checked at run time, as is the rule that a copy passes every feeder before it's gauged. A failure there would end only that connection.
+Indexes and arithmetic that aren't proved safe are checked at run time. A failure there would end only that connection.

@@ -45,10 +45,18 @@ pub fn Book.is_gathered(self) -> Bool { @layers.size == @entry.edition.sections.
 
 pub fn Book.is_spoiled(self) -> Bool { @has_detected_miss or @hidden_fault is not none }
 
+// It's the same book, one feeder further on. That feeder added nothing if a miss had been detected.
+pub spec fn Book.has_moved_on_from(self, earlier: Book) -> Bool {
+  @entry == earlier.entry
+    and @layers.size == earlier.layers.size + 1
+    and earlier.layers.is_prefix_of(@layers)
+    and if earlier.has_detected_miss { @has_detected_miss and @layers.last() == 0 } else { true }
+}
+
 // Takes the book past its next feeder, and returns whether `fault` happened there. It doesn't if
 // the feeder has nothing to add, or if it could cancel out an earlier fault at the gauge.
 pub fn Book.pass_feeder(edit self, fault: Fault?) -> Bool {
-  require not @is_gathered()
+  proved require not @is_gathered()
 
   // After a detected miss, later feeders add nothing.
   claim if old @has_detected_miss { @layers == old @layers + [0] }
@@ -81,7 +89,7 @@ pub type Outcome = stitched(Magazine) | ejected(Defect)
 
 // Stitches the book or ejects it, going only by the feeders' sensors and the gauge.
 pub fn Book.finish(self) -> Outcome {
-  require @is_gathered()
+  proved require @is_gathered()
   claim if result is :stitched(magazine) { magazine.entry == @entry and magazine.layers == @layers }
 
   // A good copy is never thrown away.

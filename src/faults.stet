@@ -17,6 +17,8 @@ pub fn PendingFaults.add(edit self, feed: Feed, fault: Fault) {
 
 // Takes a book past its next feeder, and returns the fault that happened there, if any.
 pub fn PendingFaults.feed(edit self, edit book: Book) -> Fault? {
+  proved require not book.is_gathered()
+
   feed = Feed { place: book.entry.place, feeder: book.next_feeder() }
   fault = @next(feed)
   if not book.pass_feeder(fault) { return none }

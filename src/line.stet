@@ -22,7 +22,7 @@ pub type Line {
   bundles: List<Bundle> = [],
   bundle_numbers: Map<Text, Size> = Map(),
   places: Map<Text, Place> = Map(),     // by the entry's name
-  waiting: Deque<Entry> = Deque(),      // the entries that haven't been started yet
+  waiting: Deque<Entry> = Deque(),      // the entries that are still to be started
   pub readonly chain: List<Book> = [],  // The book that's nearest to the gauge is first.
   faults: PendingFaults = PendingFaults(),
   pub readonly steps: Int = 0,
@@ -38,6 +38,18 @@ pub type Line {
   // Nothing is made that wasn't ordered.
   claim every entry in @waiting { is_listed(entry, @bundles) }
   claim every book in @chain { is_listed(book.entry, @bundles) }
+  // Each book is at a feeder of its own, and they're in the order of the feeders.
+  claim every book in @chain { 1 <= book.next_feeder() <= @feeders.size }
+  claim every ahead in 0..@chain.size {
+    every behind in ahead + 1..@chain.size {
+      @chain[ahead].next_feeder() > @chain[behind].next_feeder()
+    }
+  }
+  // Every edition is for this row of feeders.
+  claim every _, edition in @editions { edition.sections.size == @feeders.size }
+  claim every bundle in @bundles {
+    every entry in bundle.entries { entry.edition.sections.size == @feeders.size }
+  }
   // A name leads to the bundle or the entry that has it, so no two of them share one.
   claim every name, number in @bundle_numbers { @bundles.get(number)?.name == name }
   claim every number, bundle in @bundles { @bundle_numbers.get(bundle.name) == number }
@@ -226,49 +238,74 @@ pub fn Line.is_idle(self) -> Bool {
 
 // Moves the chain on by one feeder, and returns what happened.
 pub fn Line.step(edit self) -> List<Event> {
-  var events = List<Event>()
   @steps += 1
-  if @chain.first() is some(book) and book.is_gathered() { @finish_leading_book(edit events) }
-  if @has_room_to_start() { @start_next_entry(edit events) }
-  @feed_books(edit events)
+  var events = @finish_leading_book()
+  is_remake = events.first() is :ejected(_, _, _, _)
+  @move_chain(is_remake, edit events)
   events
 }
 
-fn Line.finish_leading_book(edit self, edit events: List<Event>) {
+// Takes the leading book off the chain and gauges it, if it has passed the last feeder.
+fn Line.finish_leading_book(edit self) -> List<Event> {
+  claim every book in @chain { not book.is_gathered() }
+
+  if @chain.is_empty() or not @chain[0].is_gathered() { return [] }
   book = @chain.remove(0)
   entry = book.entry
   edit bundle = @bundles[entry.place.bundle]
   match book.finish() {
     :ejected(defect) => {
-      events.push(:ejected(entry.name, bundle.name, book.thickness(), defect))
-
       // At most one book leaves in a step, and one can start, so a remake never has to wait.
-      @chain.push(Book(entry))
-      events.push(:restarted(entry.name, bundle.name))
+      @waiting.push_front(entry)
+      [:ejected(entry.name, bundle.name, book.thickness(), defect)]
     }
     :stitched(magazine) => {
-      events.push(:stitched(entry.name, bundle.name, book.thickness()))
+      var events: List<Event> = [:stitched(entry.name, bundle.name, book.thickness())]
       bundle.stack(magazine)
       if bundle.delivery() is some(delivery) { events.push(:closed(delivery)) }
+      events
     }
   }
 }
 
-// The start of the chain is free unless a remake has just taken it.
-fn Line.has_room_to_start(self) -> Bool { @chain.last()?.next_feeder() != 0 }
+// Starts the first entry that's waiting, and takes every book past its next feeder.
+fn Line.move_chain(edit self, is_remake: Bool, edit events: List<Event>) {
+  proved require every book in @chain { not book.is_gathered() }
 
-fn Line.start_next_entry(edit self, edit events: List<Event>) {
-  entry = @waiting.pop_front() else return
-  events.push(:started(entry.name, @bundles[entry.place.bundle].name))
-  @chain.push(Book(entry))
+  if @waiting.pop_front() is some(entry) {
+    bundle = @bundles[entry.place.bundle].name
+    events.push(
+      if is_remake { :restarted(entry.name, bundle) } else { :started(entry.name, bundle) }
+    )
+    @chain.push(Book(entry))
+  }
+
+  feed_books(edit @chain, edit @faults, @feeders, @bundles, edit events)
 }
 
-fn Line.feed_books(edit self, edit events: List<Event>) {
-  for edit book in @chain {
+// This can't be given the Line, whose claims don't hold while a new book has yet to reach a feeder.
+fn feed_books(
+  edit chain: List<Book>,
+  edit faults: PendingFaults,
+  feeders: [Feeder],
+  bundles: [Bundle],
+  edit events: List<Event>,
+) {
+  proved require every book in chain { not book.is_gathered() }
+  claim chain.size == (old chain).size
+  claim every at, book in chain { book.has_moved_on_from((old chain)[at]) }
+  claim every number: Int {
+    every slot: Int {
+      chain.count(book => is_at(book.entry, number, slot))
+        == (old chain).count(book => is_at(book.entry, number, slot))
+    }
+  }
+
+  for edit book in chain {
     feeder = book.next_feeder()
-    if @faults.feed(edit book) == :miss {
-      bundle = @bundles[book.entry.place.bundle]
-      events.push(:missed(book.entry.name, bundle.name, @feeders[feeder].name))
+    if faults.feed(edit book) == :miss {
+      bundle = bundles[book.entry.place.bundle]
+      events.push(:missed(book.entry.name, bundle.name, feeders[feeder].name))
     }
   }
 }
