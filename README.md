@@ -81,6 +81,7 @@ Proved, for every job and every set of faults:
 - A recipe is accepted just when its name is new, there's room for it, it names real feeders once each, and its range passes a perfect copy but no single miss or double. The edition that's kept under its name has that range and those sections, and never changes.
 - A bundle is accepted just when its name and its entries' names are new and distinct, its editions are known, and there's room for it. It's added open, with the list that was sent. No two bundles or entries in a job share a name, and a bundle's name always leads to that bundle.
 - A copy outside its own edition's thickness range is never stitched.
+- A step reports the copy that it gauges exactly once, as `stitched` or `ejected`, and reports no other copy so. The event has that copy's entry, bundle and thickness, and an ejection's reason is true. Only a copy that's reported as stitched goes into a bundle, in its own entry's slot.
 - After a detected miss, later feeders add nothing to that copy.
 - A stitched copy has exactly one of each of its edition's sections and no others, and such a copy is never ejected.
 - A bundle closes only with exactly one stitched copy for every entry on its list, in the edition that was ordered.

@@ -45,6 +45,9 @@ pub fn Book.is_gathered(self) -> Bool { @layers.size == @entry.edition.sections.
 
 pub fn Book.is_spoiled(self) -> Bool { @has_detected_miss or @hidden_fault is not none }
 
+// It has one of each of its edition's sections, and no others.
+pub spec fn Book.is_perfect(self) -> Bool { @layers == @entry.edition.sections }
+
 // It's the same book, one feeder further on. That feeder added nothing if a miss had been detected.
 pub spec fn Book.has_moved_on_from(self, earlier: Book) -> Bool {
   @entry == earlier.entry
@@ -87,10 +90,20 @@ pub type Magazine { pub readonly entry: Entry, layers: ProofOnly<List<Int>> }
 pub type Defect = incomplete | thin | thick
 pub type Outcome = stitched(Magazine) | ejected(Defect)
 
+// The defect is true of the book. A detected miss comes before the gauge's reading.
+pub spec fn Book.has_defect(self, defect: Defect) -> Bool {
+  match defect {
+    :incomplete => @has_detected_miss
+    :thin => not @has_detected_miss and @layers.sum() < @entry.edition.tolerance.low
+    :thick => not @has_detected_miss and @layers.sum() > @entry.edition.tolerance.high
+  }
+}
+
 // Stitches the book or ejects it, going only by the feeders' sensors and the gauge.
 pub fn Book.finish(self) -> Outcome {
   proved require @is_gathered()
   claim if result is :stitched(magazine) { magazine.entry == @entry and magazine.layers == @layers }
+  claim if result is :ejected(defect) { @has_defect(defect) }
 
   // A good copy is never thrown away.
   claim if @layers == @entry.edition.sections { result is :stitched(_) }

@@ -65,9 +65,16 @@ pub type Delivery {
   claim @magazines.size == @entries.size
   claim every at, magazine in @magazines { magazine.entry == @entries[at] }
 
+// It has the bundle's name and list, and the magazines that are stacked in it.
+pub spec fn Delivery.is_of(self, bundle: Bundle) -> Bool {
+  @name == bundle.name
+    and @entries == bundle.entries
+    and every at, magazine in @magazines { bundle.slots[at] == magazine }
+}
+
 pub fn Bundle.delivery(self) -> Delivery? {
   claim (result is not none) == @is_closed()
-  claim if result is some(delivery) { delivery.name == @name and delivery.entries == @entries }
+  claim if result is some(delivery) { delivery.is_of(self) }
 
   if not @is_closed() { return none }
   magazines = @slots.map(slot => slot else panic("a closed bundle has no empty slot"))
