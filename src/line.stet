@@ -1,4 +1,6 @@
 // The machine, with the job that it's working on.
+part step
+
 import ./book { Book, Defect, Entry, Fault, Place }
 import ./bundle { Bundle, Delivery }
 import ./faults { Feed, PendingFaults }
@@ -234,137 +236,4 @@ pub fn Line.is_idle(self) -> Bool {
   }
 
   @waiting.is_empty() and @chain.is_empty()
-}
-
-// Moves the chain on by one feeder, and returns what happened.
-pub fn Line.step(edit self) -> List<Event> {
-  // A book that has passed the last feeder is reported once, as stitched or ejected.
-  claim result.count(event => is_verdict(event))
-    == if (old self).book_at_gauge() is none { 0 } else { 1 }
-  claim every event in result {
-    if is_verdict(event) { (old self).is_true_verdict(event) }
-  }
-
-  // The book that's reported as stitched is stacked in its own slot, and no other slot changes.
-  claim @bundles.size == (old @bundles).size
-  claim every number, bundle in old @bundles {
-    every slot, magazine in bundle.slots {
-      (@bundles[number].slots[slot] != magazine) == (old self).is_about_to_fill(number, slot)
-    }
-  }
-
-  @steps += 1
-  var events = @finish_leading_book()
-  is_remake = events.first() is :ejected(_, _, _, _)
-  @move_chain(is_remake, edit events)
-  events
-}
-
-spec fn Line.book_at_gauge(self) -> Book? {
-  if @chain.first() is some(book) and book.layers.size == @feeders.size { book } else { none }
-}
-
-spec fn is_verdict(event: Event) -> Bool { event is :stitched(_, _, _) | :ejected(_, _, _, _) }
-
-// The names are those of the entry and its bundle.
-spec fn Line.is_named(self, entry: Entry, name: Str, bundle: Str) -> Bool {
-  name == entry.name and @bundles.get(entry.place.bundle)?.name == bundle
-}
-
-// The event gives the name, the bundle and the thickness of the book at the gauge, and its true
-// fate.
-spec fn Line.is_true_verdict(self, event: Event) -> Bool {
-  book = @book_at_gauge() else return false
-  tolerance = book.entry.edition.tolerance
-  match event {
-    :stitched(entry, bundle, thickness) => {
-      @is_named(book.entry, entry, bundle)
-        and thickness == book.layers.sum()
-        and tolerance.low <= thickness <= tolerance.high
-        and book.is_perfect()
-    }
-    :ejected(entry, bundle, thickness, defect) => {
-      @is_named(book.entry, entry, bundle)
-        and thickness == book.layers.sum()
-        and book.has_defect(defect)
-        and not book.is_perfect()
-    }
-    else => false
-  }
-}
-
-// The book at the gauge is a perfect one, for that slot of that bundle.
-spec fn Line.is_about_to_fill(self, bundle: Int, slot: Int) -> Bool {
-  @book_at_gauge() is some(book) and book.is_perfect() and is_at(book.entry, bundle, slot)
-}
-
-// Takes the leading book off the chain and gauges it, if it has passed the last feeder.
-fn Line.finish_leading_book(edit self) -> List<Event> {
-  claim every book in @chain { not book.is_gathered() }
-
-  if @chain.is_empty() or not @chain[0].is_gathered() { return [] }
-  book = @chain.remove(0)
-  entry = book.entry
-  edit bundle = @bundles[entry.place.bundle]
-  match book.finish() {
-    :ejected(defect) => {
-      // At most one book leaves in a step, and one can start, so a remake never has to wait.
-      @waiting.push_front(entry)
-      [:ejected(entry.name, bundle.name, book.thickness(), defect)]
-    }
-    :stitched(magazine) => {
-      var events: List<Event> = [:stitched(entry.name, bundle.name, book.thickness())]
-      bundle.stack(magazine)
-      if bundle.delivery() is some(delivery) { events.push(:closed(delivery)) }
-      events
-    }
-  }
-}
-
-// Starts the first entry that's waiting, and takes every book past its next feeder.
-fn Line.move_chain(edit self, is_remake: Bool, edit events: List<Event>) {
-  proved require every book in @chain { not book.is_gathered() }
-  claim (old events).is_prefix_of(events)
-  claim every at in (old events).size..events.size {
-    events[at] is :started(_, _) | :restarted(_, _) | :missed(_, _, _)
-  }
-
-  if @waiting.pop_front() is some(entry) {
-    bundle = @bundles[entry.place.bundle].name
-    events.push(
-      if is_remake { :restarted(entry.name, bundle) } else { :started(entry.name, bundle) }
-    )
-    @chain.push(Book(entry))
-  }
-
-  feed_books(edit @chain, edit @faults, @feeders, @bundles, edit events)
-}
-
-// This can't be given the Line, whose claims don't hold while a new book has yet to reach a feeder.
-fn feed_books(
-  edit chain: List<Book>,
-  edit faults: PendingFaults,
-  feeders: [Feeder],
-  bundles: [Bundle],
-  edit events: List<Event>,
-) {
-  proved require every book in chain { not book.is_gathered() }
-  claim (old events).is_prefix_of(events)
-  claim every at in (old events).size..events.size { events[at] is :missed(_, _, _) }
-  claim chain.size == (old chain).size
-  claim every at, book in chain { book.has_moved_on_from((old chain)[at]) }
-  claim every number: Int {
-    every slot: Int {
-      chain.count(book => is_at(book.entry, number, slot))
-        == (old chain).count(book => is_at(book.entry, number, slot))
-    }
-  }
-
-  for edit book in chain {
-    feeder = book.next_feeder()
-    if faults.feed(edit book) == :miss {
-      bundle = bundles[book.entry.place.bundle]
-      events.push(:missed(book.entry.name, bundle.name, feeders[feeder].name))
-    }
-  }
 }
