@@ -85,6 +85,7 @@ Proved, for every job and every set of faults:
 - After a detected miss, later feeders add nothing to that copy.
 - A stitched copy has exactly one of each of its edition's sections and no others, and such a copy is never ejected.
 - A bundle closes only with exactly one stitched copy for every entry on its list, in the edition that was ordered.
+- A bundle is reported as `closed` exactly once, in the step that completes it, with the copies that are in it.
 - Within a job, a bundle keeps its name and its list, a stacked magazine stays stacked, and a closed bundle stays closed.
 - Each entry is always in exactly one place: waiting, on the chain or in its bundle. The line is idle just when every bundle has closed.
 - There's at most one copy at each feeder, and the chain holds them in the order of the feeders. A copy passes every feeder before it's gauged.

@@ -78,6 +78,10 @@ pub type Line {
       if bundle.is_closed() { @bundles.get(number) == bundle }
     }
   }
+  // Only a step stacks a magazine or moves a book, so nothing happens without its event.
+  claim every pub method except [step] {
+    (old @bundles).is_prefix_of(@bundles) and @chain == old @chain
+  }
 
 spec fn is_at(entry: Entry, bundle: Int, slot: Int) -> Bool {
   entry.place.bundle == bundle and entry.place.slot == slot

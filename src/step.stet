@@ -18,6 +18,19 @@ pub fn Line.step(edit self) -> List<Event> {
     }
   }
 
+  // A bundle is reported as closed exactly once, in the step that completes it.
+  claim every number, bundle in @bundles {
+    result.count(event => closes(event, bundle.name))
+      == if bundle.is_closed() and not (old @bundles)[number].is_closed() { 1 } else { 0 }
+  }
+
+  // The report has the magazines that are in that bundle.
+  claim every event in result {
+    if event is :closed(delivery) {
+      any bundle in @bundles { bundle.is_closed() and delivery.is_of(bundle) }
+    }
+  }
+
   @steps += 1
   var events = @finish_leading_book()
   is_remake = events.first() is :ejected(_, _, _, _)
@@ -30,6 +43,10 @@ spec fn Line.book_at_gauge(self) -> Book? {
 }
 
 spec fn is_verdict(event: Event) -> Bool { event is :stitched(_, _, _) | :ejected(_, _, _, _) }
+
+spec fn closes(event: Event, bundle: Str) -> Bool {
+  event is :closed(delivery) and delivery.name == bundle
+}
 
 // The names are those of the entry and its bundle.
 spec fn Line.is_named(self, entry: Entry, name: Str, bundle: Str) -> Bool {
