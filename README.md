@@ -82,13 +82,14 @@ Proved, for every job and every set of faults:
 - A bundle is accepted just when its name and its entries' names are new and distinct, its editions are known, and there's room for it. It's added open, with the list that was sent. No two bundles or entries in a job share a name, and a bundle's name always leads to that bundle.
 - A copy outside its own edition's thickness range is never stitched.
 - A step reports the copy that it gauges exactly once, as `stitched` or `ejected`, and reports no other copy so. The event has that copy's entry, bundle and thickness, and an ejection's reason is true. Only a copy that's reported as stitched goes into a bundle, in its own entry's slot.
+- An ejected copy is restarted in the same step, for the same entry. A copy that starts is reported once, as `restarted` if it's a remake and otherwise as `started`.
 - After a detected miss, later feeders add nothing to that copy.
 - A stitched copy has exactly one of each of its edition's sections and no others, and such a copy is never ejected.
 - A bundle closes only with exactly one stitched copy for every entry on its list, in the edition that was ordered.
 - A bundle is reported as `closed` exactly once, in the step that completes it, with the copies that are in it.
 - Within a job, a bundle keeps its name and its list, a stacked magazine stays stacked, and a closed bundle stays closed.
 - Each entry is always in exactly one place: waiting, on the chain or in its bundle. The line is idle just when every bundle has closed.
-- There's at most one copy at each feeder, and the chain holds them in the order of the feeders. A copy passes every feeder before it's gauged.
+- There's at most one copy at each feeder, and the chain holds them in the order of the feeders. A step moves each on by one feeder, and a copy passes every feeder before it's gauged.
 - An edition, a bundle or a fault that's refused leaves the line as it was.
 
 Only tested:

@@ -31,6 +31,20 @@ pub fn Line.step(edit self) -> List<Event> {
     }
   }
 
+  // Every other book moves on by one feeder, which adds nothing to it after a detected miss.
+  claim every at, book in (old self).books_before_gauge() {
+    @chain.get(at) is some(now) and now.has_moved_on_from(book)
+  }
+
+  // An ejected book is remade at once, for the same entry. Otherwise the next entry starts.
+  claim @book_at_start()?.entry == (old self).next_to_start()
+
+  // A book that starts is reported once, and as restarted just if it's a remake.
+  claim result.count(event => is_start(event)) == if @book_at_start() is none { 0 } else { 1 }
+  claim every event in result {
+    if is_start(event) { (old self).is_true_start(event) }
+  }
+
   @steps += 1
   var events = @finish_leading_book()
   is_remake = events.first() is :ejected(_, _, _, _)
@@ -40,6 +54,33 @@ pub fn Line.step(edit self) -> List<Event> {
 
 spec fn Line.book_at_gauge(self) -> Book? {
   if @chain.first() is some(book) and book.layers.size == @feeders.size { book } else { none }
+}
+
+spec fn Line.books_before_gauge(self) -> [Book] {
+  if @book_at_gauge() is none { @chain } else { @chain[1..] }
+}
+
+spec fn Line.book_at_start(self) -> Book? {
+  if @chain.last() is some(book) and book.layers.size == 1 { book } else { none }
+}
+
+spec fn Line.is_about_to_eject(self) -> Bool {
+  @book_at_gauge() is some(book) and not book.is_perfect()
+}
+
+spec fn Line.next_to_start(self) -> Entry? {
+  if @is_about_to_eject() { @chain[0].entry } else { @waiting.first() }
+}
+
+spec fn is_start(event: Event) -> Bool { event is :started(_, _) | :restarted(_, _) }
+
+spec fn Line.is_true_start(self, event: Event) -> Bool {
+  next = @next_to_start() else return false
+  match event {
+    :started(entry, bundle) => @is_named(next, entry, bundle) and not @is_about_to_eject()
+    :restarted(entry, bundle) => @is_named(next, entry, bundle) and @is_about_to_eject()
+    else => false
+  }
 }
 
 spec fn is_verdict(event: Event) -> Bool { event is :stitched(_, _, _) | :ejected(_, _, _, _) }
@@ -82,7 +123,10 @@ spec fn Line.is_about_to_fill(self, bundle: Int, slot: Int) -> Bool {
 
 // Takes the leading book off the chain and gauges it, if it has passed the last feeder.
 fn Line.finish_leading_book(edit self) -> List<Event> {
-  claim every book in @chain { not book.is_gathered() }
+  claim @chain == (old self).books_before_gauge()
+    and every book in @chain { not book.is_gathered() }
+  claim @waiting.first() == (old self).next_to_start()
+  claim every event in result { not is_start(event) }
 
   if @chain.is_empty() or not @chain[0].is_gathered() { return [] }
   book = @chain.remove(0)
@@ -106,6 +150,10 @@ fn Line.finish_leading_book(edit self) -> List<Event> {
 // Starts the first entry that's waiting, and takes every book past its next feeder.
 fn Line.move_chain(edit self, is_remake: Bool, edit events: List<Event>) {
   proved require every book in @chain { not book.is_gathered() }
+  claim identical(@bundles, old @bundles)
+  claim @book_at_start()?.entry == (old @waiting).first()
+  claim events.count(event => is_start(event))
+    == (old events).count(event => is_start(event)) + if @book_at_start() is none { 0 } else { 1 }
   claim (old events).is_prefix_of(events)
   claim every at in (old events).size..events.size {
     events[at] is :started(_, _) | :restarted(_, _) | :missed(_, _, _)
