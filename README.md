@@ -83,6 +83,7 @@ Proved, for every job and every set of faults:
 - A copy outside its own edition's thickness range is never stitched.
 - A step reports the copy that it gauges exactly once, as `stitched` or `ejected`, and reports no other copy so. The event has that copy's entry, bundle and thickness, and an ejection's reason is true. Only a copy that's reported as stitched goes into a bundle, in its own entry's slot.
 - An ejected copy is restarted in the same step, for the same entry. A copy that starts is reported once, as `restarted` if it's a remake and otherwise as `started`.
+- A copy is reported as `missed` in the step in which a sensor detects its miss, and in no other. The event names the feeder, which added nothing.
 - After a detected miss, later feeders add nothing to that copy.
 - A stitched copy has exactly one of each of its edition's sections and no others, and such a copy is never ejected.
 - A bundle closes only with exactly one stitched copy for every entry on its list, in the edition that was ordered.

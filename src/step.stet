@@ -45,6 +45,21 @@ pub fn Line.step(edit self) -> List<Event> {
     if is_start(event) { (old self).is_true_start(event) }
   }
 
+  // A miss is reported just when a sensor detects it, and names a feeder that added nothing.
+  claim every event in result {
+    if event is :missed(_, _, _) {
+      any book in @chain {
+        has_just_missed(book, old @chain) and reports_miss(event, book, @feeders, @bundles)
+      }
+    }
+  }
+
+  claim every book in @chain {
+    if has_just_missed(book, old @chain) {
+      any event in result { reports_miss(event, book, @feeders, @bundles) }
+    }
+  }
+
   @steps += 1
   var events = @finish_leading_book()
   is_remake = events.first() is :ejected(_, _, _, _)
@@ -87,6 +102,20 @@ spec fn is_verdict(event: Event) -> Bool { event is :stitched(_, _, _) | :ejecte
 
 spec fn closes(event: Event, bundle: Str) -> Bool {
   event is :closed(delivery) and delivery.name == bundle
+}
+
+// The book has a detected miss, which it didn't have at the feeder before.
+spec fn has_just_missed(book: Book, earlier: [Book]) -> Bool {
+  book.has_detected_miss
+    and not earlier.any(was => was.layers.size == book.layers.size - 1 and was.has_detected_miss)
+}
+
+spec fn reports_miss(event: Event, book: Book, feeders: [Feeder], bundles: [Bundle]) -> Bool {
+  event is :missed(entry, bundle, feeder)
+    and entry == book.entry.name
+    and bundles.get(book.entry.place.bundle)?.name == bundle
+    and feeders.get(book.layers.size - 1)?.name == feeder
+    and book.layers.last() == 0
 }
 
 // The names are those of the entry and its bundle.
@@ -180,7 +209,20 @@ fn feed_books(
 ) {
   proved require every book in chain { not book.is_gathered() }
   claim (old events).is_prefix_of(events)
-  claim every at in (old events).size..events.size { events[at] is :missed(_, _, _) }
+  claim every at in (old events).size..events.size {
+    any position, book in chain {
+      book.has_detected_miss
+        and not (old chain)[position].has_detected_miss
+        and reports_miss(events[at], book, feeders, bundles)
+    }
+  }
+
+  claim every at, book in chain {
+    if book.has_detected_miss and not (old chain)[at].has_detected_miss {
+      any event in events { reports_miss(event, book, feeders, bundles) }
+    }
+  }
+
   claim chain.size == (old chain).size
   claim every at, book in chain { book.has_moved_on_from((old chain)[at]) }
   claim every number: Int {
