@@ -90,11 +90,12 @@ Proved, for every job and every set of faults:
 - A bundle is reported as `closed` exactly once, in the step that completes it, with the copies that are in it.
 - Within a job, a bundle keeps its name and its list, a stacked magazine stays stacked, and a closed bundle stays closed.
 - Each entry is always in exactly one place: waiting, on the chain or in its bundle. The line is idle just when every bundle has closed.
+- `run` comes to an end: each step lowers a limit on the steps that are left, whatever faults are pending.
 - There's at most one copy at each feeder, and the chain holds them in the order of the feeders. A step moves each on by one feeder, and a copy passes every feeder before it's gauged.
 - An edition, a bundle or a fault that's refused leaves the line as it was.
 
 Only tested:
-- That `run` comes to an end, that every accepted fault happens, and which events come in which step. These are compared with a plain model.
+- That every accepted fault happens, the order in which entries start, and the order of events within a step. These are compared with a plain model.
 - Reading commands, writing replies, beginning a new job, timeouts and shutdown.
 - The quotas. The largest jobs take a few seconds and about 64 MB.
 

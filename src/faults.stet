@@ -6,6 +6,8 @@ import ./refusal { check_quota }
 pub data Feed { place: Place, feeder: Size }
 
 pub type PendingFaults { queues: Map<Feed, Deque<Fault>> = Map(), pub readonly count: Int = 0 }
+  claim @count == @queues.values().sum(queue => queue.size)
+  claim every _, queue in @queues { not queue.is_empty() }
 
 pub fn PendingFaults.new() -> PendingFaults { PendingFaults {} }
 
@@ -18,6 +20,10 @@ pub fn PendingFaults.add(edit self, feed: Feed, fault: Fault) {
 // Takes a book past its next feeder, and returns the fault that happened there, if any.
 pub fn PendingFaults.feed(edit self, edit book: Book) -> Fault? {
   proved require not book.is_gathered()
+
+  // A book is only spoiled by a fault that was asked for, which is then used up.
+  claim @count == old @count - if result is none { 0 } else { 1 }
+  claim book.is_spoiled() == ((old book).is_spoiled() or result is not none)
 
   feed = Feed { place: book.entry.place, feeder: book.next_feeder() }
   fault = @next(feed)
@@ -36,6 +42,8 @@ pub fn PendingFaults.will_spoil(self, book: Book) -> Bool {
 fn PendingFaults.next(self, feed: Feed) -> Fault? { (try @queues.get(feed)).first() }
 
 fn PendingFaults.remove_next(edit self, feed: Feed) {
+  proved require @queues.has(feed)
+
   @queues[feed].pop_front()
   if @queues[feed].is_empty() { @queues.swap_remove(feed) }
   @count -= 1

@@ -3,68 +3,160 @@ part of line
 
 // Moves the chain on by one feeder, and returns what happened.
 pub fn Line.step(edit self) -> List<Event> {
-  // A book that has passed the last feeder is reported once, as stitched or ejected.
-  claim result.count(event => is_verdict(event))
-    == if (old self).book_at_gauge() is none { 0 } else { 1 }
-  claim every event in result {
-    if is_verdict(event) { (old self).is_true_verdict(event) }
-  }
+  claim (old self).is_gauging_reported(result)
+  claim @has_stacked_only_gauged_book(old self)
+  claim @are_closures_reported(result, old @bundles)
+  claim @has_advanced((old self).books_before_gauge(), (old self).next_to_start())
+  claim is_start_reported(
+    result,
+    (old self).next_to_start(),
+    (old self).is_about_to_eject(),
+    @bundles,
+  )
+  claim @are_misses_reported(result, (old self).books_before_gauge())
 
-  // The book that's reported as stitched is stacked in its own slot, and no other slot changes.
-  claim @bundles.size == (old @bundles).size
-  claim every number, bundle in old @bundles {
-    every slot, magazine in bundle.slots {
-      (@bundles[number].slots[slot] != magazine) == (old self).is_about_to_fill(number, slot)
-    }
-  }
-
-  // A bundle is reported as closed exactly once, in the step that completes it.
-  claim every number, bundle in @bundles {
-    result.count(event => closes(event, bundle.name))
-      == if bundle.is_closed() and not (old @bundles)[number].is_closed() { 1 } else { 0 }
-  }
-
-  // The report has the magazines that are in that bundle.
-  claim every event in result {
-    if event is :closed(delivery) {
-      any bundle in @bundles { bundle.is_closed() and delivery.is_of(bundle) }
-    }
-  }
-
-  // Every other book moves on by one feeder, which adds nothing to it after a detected miss.
-  claim every at, book in (old self).books_before_gauge() {
-    @chain.get(at) is some(now) and now.has_moved_on_from(book)
-  }
-
-  // An ejected book is remade at once, for the same entry. Otherwise the next entry starts.
-  claim @book_at_start()?.entry == (old self).next_to_start()
-
-  // A book that starts is reported once, and as restarted just if it's a remake.
-  claim result.count(event => is_start(event)) == if @book_at_start() is none { 0 } else { 1 }
-  claim every event in result {
-    if is_start(event) { (old self).is_true_start(event) }
-  }
-
-  // A miss is reported just when a sensor detects it, and names a feeder that added nothing.
-  claim every event in result {
-    if event is :missed(_, _, _) {
-      any book in @chain {
-        has_just_missed(book, old @chain) and reports_miss(event, book, @feeders, @bundles)
-      }
-    }
-  }
-
-  claim every book in @chain {
-    if has_just_missed(book, old @chain) {
-      any event in result { reports_miss(event, book, @feeders, @bundles) }
-    }
-  }
+  // A run comes to an end, since each step brings it closer.
+  claim if not (old self).is_idle() { 0 <= @most_steps_left() < (old self).most_steps_left() }
 
   @steps += 1
   var events = @finish_leading_book()
   is_remake = events.first() is :ejected(_, _, _, _)
   @move_chain(is_remake, edit events)
   events
+}
+
+// A book that has passed the last feeder is reported once, as stitched or ejected. No other is.
+spec fn Line.is_gauging_reported(self, events: [Event]) -> Bool {
+  events.count(event => is_verdict(event)) == Int(@book_at_gauge() is not none)
+    and every event in events {
+      if is_verdict(event) {
+        @book_at_gauge() is some(book) and is_true_verdict(event, book, @bundles)
+      }
+    }
+}
+
+spec fn is_verdict(event: Event) -> Bool { event is :stitched(_, _, _) | :ejected(_, _, _, _) }
+
+spec fn is_true_verdict(event: Event, book: Book, bundles: [Bundle]) -> Bool {
+  tolerance = book.entry.edition.tolerance
+  match event {
+    :stitched(entry, bundle, thickness) => {
+      are_names_of(book.entry, entry, bundle, bundles)
+        and thickness == book.layers.sum()
+        and tolerance.low <= thickness <= tolerance.high
+        and book.is_perfect()
+    }
+    :ejected(entry, bundle, thickness, defect) => {
+      are_names_of(book.entry, entry, bundle, bundles)
+        and thickness == book.layers.sum()
+        and book.has_defect(defect)
+        and not book.is_perfect()
+    }
+    else => false
+  }
+}
+
+// A perfect book at the gauge is stacked in its own slot, and no other slot changes.
+spec fn Line.has_stacked_only_gauged_book(self, earlier: Line) -> Bool {
+  @bundles.size == earlier.bundles.size and every number, bundle in earlier.bundles {
+    every slot, magazine in bundle.slots {
+      (@bundles[number].slots.get(slot) != some(magazine))
+        == (earlier.book_at_gauge() is some(book)
+          and book.is_perfect()
+          and is_at(book.entry, number, slot))
+    }
+  }
+}
+
+// A bundle is reported as closed exactly once, in the step that completes it, with its magazines.
+spec fn Line.are_closures_reported(self, events: [Event], earlier: [Bundle]) -> Bool {
+  (every number, bundle in @bundles {
+    events.count(event => event is :closed(delivery) and delivery.name == bundle.name)
+      == Int(bundle.is_closed() and earlier.get(number)?.is_closed() == false)
+  })
+    and every event in events {
+      if event is :closed(delivery) {
+        any bundle in @bundles { delivery.is_of(bundle) }
+      }
+    }
+}
+
+// The chain has these books, each one feeder further on, and then just the one that has started.
+spec fn Line.has_advanced(self, books: [Book], starter: Entry?) -> Bool {
+  @chain.size == books.size + Int(starter is not none)
+    and @book_at_start()?.entry == starter
+    and every at, book in books { @chain[at].has_moved_on_from(book) }
+}
+
+// An ejected book is remade at once, for the same entry. Otherwise the first in the queue starts.
+spec fn Line.next_to_start(self) -> Entry? {
+  if @is_about_to_eject() { @chain[0].entry } else { @waiting.first() }
+}
+
+// An entry that starts is reported once, as restarted if it's a remake and otherwise as started.
+spec fn is_start_reported(
+  events: [Event],
+  starter: Entry?,
+  is_remake: Bool,
+  bundles: [Bundle],
+) -> Bool {
+  events.count(event => is_start(event)) == Int(starter is not none) and every event in events {
+    if event is :started(entry, bundle) | :restarted(entry, bundle) {
+      starter is some(next)
+        and are_names_of(next, entry, bundle, bundles)
+        and is_remake == (event is :restarted(_, _))
+    }
+  }
+}
+
+spec fn is_start(event: Event) -> Bool { event is :started(_, _) | :restarted(_, _) }
+
+// A miss is reported just when a sensor detects it.
+spec fn Line.are_misses_reported(self, events: [Event], earlier: [Book]) -> Bool {
+  (every at, book in @chain {
+    if has_just_missed(book, earlier.get(at)) {
+      any event in events { reports_miss(event, book, @feeders, @bundles) }
+    }
+  })
+    and every event in events {
+      if event is :missed(_, _, _) {
+        any at, book in @chain {
+          has_just_missed(book, earlier.get(at)) and reports_miss(event, book, @feeders, @bundles)
+        }
+      }
+    }
+}
+
+spec fn has_just_missed(book: Book, earlier: Book?) -> Bool {
+  book.has_detected_miss and earlier?.has_detected_miss != true
+}
+
+// The event names the book and the feeder that it has just passed, which added nothing.
+spec fn reports_miss(event: Event, book: Book, feeders: [Feeder], bundles: [Bundle]) -> Bool {
+  event is :missed(entry, bundle, feeder)
+    and are_names_of(book.entry, entry, bundle, bundles)
+    and feeders.get(book.layers.size - 1)?.name == feeder
+    and book.layers.last() == 0
+}
+
+// Each waiting entry takes one trip along the chain, and each pending fault can add one more.
+spec fn Line.most_steps_left(self) -> Int {
+  opaque
+  steps_left(@chain, @faults.count + @waiting.size, @feeders.size + 1)
+}
+
+// Each book has the rest of its own trip to go, and a spoiled one's remake has a whole trip.
+spec fn steps_left(chain: [Book], later_trips: Int, trip: Int) -> Int {
+  later_trips * trip
+    + chain.sum(book => trip - book.layers.size + if book.is_spoiled() { trip } else { 0 })
+}
+
+spec fn are_names_of(entry: Entry, name: Str, bundle: Str, bundles: [Bundle]) -> Bool {
+  name == entry.name and bundles.get(entry.place.bundle)?.name == bundle
+}
+
+spec fn Line.book_at_start(self) -> Book? {
+  if @chain.last() is some(book) and book.layers.size == 1 { book } else { none }
 }
 
 spec fn Line.book_at_gauge(self) -> Book? {
@@ -75,87 +167,21 @@ spec fn Line.books_before_gauge(self) -> [Book] {
   if @book_at_gauge() is none { @chain } else { @chain[1..] }
 }
 
-spec fn Line.book_at_start(self) -> Book? {
-  if @chain.last() is some(book) and book.layers.size == 1 { book } else { none }
-}
-
 spec fn Line.is_about_to_eject(self) -> Bool {
   @book_at_gauge() is some(book) and not book.is_perfect()
 }
 
-spec fn Line.next_to_start(self) -> Entry? {
-  if @is_about_to_eject() { @chain[0].entry } else { @waiting.first() }
-}
-
-spec fn is_start(event: Event) -> Bool { event is :started(_, _) | :restarted(_, _) }
-
-spec fn Line.is_true_start(self, event: Event) -> Bool {
-  next = @next_to_start() else return false
-  match event {
-    :started(entry, bundle) => @is_named(next, entry, bundle) and not @is_about_to_eject()
-    :restarted(entry, bundle) => @is_named(next, entry, bundle) and @is_about_to_eject()
-    else => false
-  }
-}
-
-spec fn is_verdict(event: Event) -> Bool { event is :stitched(_, _, _) | :ejected(_, _, _, _) }
-
-spec fn closes(event: Event, bundle: Str) -> Bool {
-  event is :closed(delivery) and delivery.name == bundle
-}
-
-// The book has a detected miss, which it didn't have at the feeder before.
-spec fn has_just_missed(book: Book, earlier: [Book]) -> Bool {
-  book.has_detected_miss
-    and not earlier.any(was => was.layers.size == book.layers.size - 1 and was.has_detected_miss)
-}
-
-spec fn reports_miss(event: Event, book: Book, feeders: [Feeder], bundles: [Bundle]) -> Bool {
-  event is :missed(entry, bundle, feeder)
-    and entry == book.entry.name
-    and bundles.get(book.entry.place.bundle)?.name == bundle
-    and feeders.get(book.layers.size - 1)?.name == feeder
-    and book.layers.last() == 0
-}
-
-// The names are those of the entry and its bundle.
-spec fn Line.is_named(self, entry: Entry, name: Str, bundle: Str) -> Bool {
-  name == entry.name and @bundles.get(entry.place.bundle)?.name == bundle
-}
-
-// The event gives the name, the bundle and the thickness of the book at the gauge, and its true
-// fate.
-spec fn Line.is_true_verdict(self, event: Event) -> Bool {
-  book = @book_at_gauge() else return false
-  tolerance = book.entry.edition.tolerance
-  match event {
-    :stitched(entry, bundle, thickness) => {
-      @is_named(book.entry, entry, bundle)
-        and thickness == book.layers.sum()
-        and tolerance.low <= thickness <= tolerance.high
-        and book.is_perfect()
-    }
-    :ejected(entry, bundle, thickness, defect) => {
-      @is_named(book.entry, entry, bundle)
-        and thickness == book.layers.sum()
-        and book.has_defect(defect)
-        and not book.is_perfect()
-    }
-    else => false
-  }
-}
-
-// The book at the gauge is a perfect one, for that slot of that bundle.
-spec fn Line.is_about_to_fill(self, bundle: Int, slot: Int) -> Bool {
-  @book_at_gauge() is some(book) and book.is_perfect() and is_at(book.entry, bundle, slot)
-}
-
 // Takes the leading book off the chain and gauges it, if it has passed the last feeder.
 fn Line.finish_leading_book(edit self) -> List<Event> {
-  claim @chain == (old self).books_before_gauge()
-    and every book in @chain { not book.is_gathered() }
+  claim (old self).is_gauging_reported(result)
+  claim @has_stacked_only_gauged_book(old self)
+  claim @are_closures_reported(result, old @bundles)
+  claim every event in result { is_verdict(event) or event is :closed(_) }
+  claim (result.first() is :ejected(_, _, _, _)) == (old self).is_about_to_eject()
+  claim @chain == (old self).books_before_gauge() and @book_at_gauge() is none
   claim @waiting.first() == (old self).next_to_start()
-  claim every event in result { not is_start(event) }
+  claim @most_steps_left()
+    == (old self).most_steps_left() - Int((old self).book_at_gauge() is not none)
 
   if @chain.is_empty() or not @chain[0].is_gathered() { return [] }
   book = @chain.remove(0)
@@ -178,15 +204,18 @@ fn Line.finish_leading_book(edit self) -> List<Event> {
 
 // Starts the first entry that's waiting, and takes every book past its next feeder.
 fn Line.move_chain(edit self, is_remake: Bool, edit events: List<Event>) {
-  proved require every book in @chain { not book.is_gathered() }
+  proved require @book_at_gauge() is none
+  proved require every event in events { is_verdict(event) or event is :closed(_) }
   claim identical(@bundles, old @bundles)
-  claim @book_at_start()?.entry == (old @waiting).first()
-  claim events.count(event => is_start(event))
-    == (old events).count(event => is_start(event)) + if @book_at_start() is none { 0 } else { 1 }
   claim (old events).is_prefix_of(events)
   claim every at in (old events).size..events.size {
-    events[at] is :started(_, _) | :restarted(_, _) | :missed(_, _, _)
+    is_start(events[at]) or events[at] is :missed(_, _, _)
   }
+
+  claim @has_advanced(old @chain, (old @waiting).first())
+  claim is_start_reported(events, (old @waiting).first(), is_remake, @bundles)
+  claim @are_misses_reported(events, old @chain)
+  claim 0 <= @most_steps_left() <= (old self).most_steps_left() - @chain.size
 
   if @waiting.pop_front() is some(entry) {
     bundle = @bundles[entry.place.bundle].name
@@ -211,19 +240,20 @@ fn feed_books(
   claim (old events).is_prefix_of(events)
   claim every at in (old events).size..events.size {
     any position, book in chain {
-      book.has_detected_miss
-        and not (old chain)[position].has_detected_miss
+      has_just_missed(book, (old chain)[position])
         and reports_miss(events[at], book, feeders, bundles)
     }
   }
 
   claim every at, book in chain {
-    if book.has_detected_miss and not (old chain)[at].has_detected_miss {
+    if has_just_missed(book, (old chain)[at]) {
       any event in events { reports_miss(event, book, feeders, bundles) }
     }
   }
 
   claim chain.size == (old chain).size
+  claim steps_left(chain, faults.count, feeders.size + 1)
+    <= steps_left(old chain, old faults.count, feeders.size + 1) - chain.size
   claim every at, book in chain { book.has_moved_on_from((old chain)[at]) }
   claim every number: Int {
     every slot: Int {
