@@ -1,0 +1,203 @@
+// A plain model of the line, which has a hook under each feeder and never looks at a thickness
+// range: it ejects any copy that has had a fault. It writes a script for the real line to follow.
+import ./book { Fault }
+
+// A command, the reply to it, and whether every bundle has closed by then.
+pub data Exchange { command: Text, reply: Text, is_done: Bool = true }
+
+type Few = Int where 0 <= it < 3
+
+// A choice among the job's feeders or editions, counting around them as often as it takes.
+pub type Pick = Int where 0 <= it < 64
+
+// How far one end of a range is from a perfect copy, out of the most that's allowed.
+pub type Margin = exact | half | widest
+
+// An edition, which may leave out any of the feeders but one.
+pub data Design { feeder: Pick, others: List<Pick>, below: Margin, above: Margin }
+
+type EditionPicks = List<Pick> where 1 <= it.size <= 3
+
+pub type Action =
+  | edition(Design)
+  | bundle(editions: EditionPicks)
+  | fault(fault: Fault, from_end: Few, feeder: Pick)
+  | step
+
+data Reader { bundle: Int, edition: Int, is_started: Bool = false, is_served: Bool = false }
+data Planned { reader: Int, feeder: Int, fault: Fault }
+data Attempt { reader: Int, thickness: Int = 0, faults: List<Fault> = [] }
+
+type Model {
+  row: List<Int>,  // each feeder's thickness
+  hooks: List<Attempt?>,
+  recipes: List<List<Int>> = [],  // each edition's feeders
+  readers: List<Reader> = [],
+  planned: List<Planned> = [],
+  steps: Int = 0,
+  log: Text = "",
+}
+
+// Loads a row of feeders and a first edition, takes the actions, and runs the job to its end.
+pub fn script(row: [Int], first: Design, actions: [Action]) -> List<Exchange> {
+  var model = Model { row, hooks: List.filled(row.size, none) }
+  feeders = List.filled_by(row.size, at => "f{at}:{row[at]}")
+  var exchanges: List<Exchange> = [
+    accepted("feeders {feeders.join(" ")}"),
+    model.add_edition(first),
+  ]
+  for action in actions {
+    exchange = model.act(action)
+    exchanges.push(Exchange { ..exchange, is_done: model.is_done() })
+  }
+
+  exchanges.push(model.run())
+  exchanges
+}
+
+fn accepted(command: Str) -> Exchange { Exchange { command, reply: "ok\n" } }
+
+fn Model.act(edit self, action: Action) -> Exchange {
+  match action {
+    :edition(design) => @add_edition(design)
+    :bundle(editions) => @add_bundle(editions)
+    :fault(fault, from_end, feeder) => {
+      @add_fault(Planned {
+        reader: @readers.size - 1 - from_end,
+        feeder: feeder % @row.size,
+        fault,
+      })
+    }
+    :step => {
+      @step()
+      @report("step")
+    }
+  }
+}
+
+fn Model.run(edit self) -> Exchange {
+  while not @is_done() { @step() }
+  @report("run")
+}
+
+fn Model.report(edit self, command: Str) -> Exchange {
+  Exchange { command, reply: replace(edit @log, "") + "ok\n" }
+}
+
+fn Model.add_edition(edit self, design: Design) -> Exchange {
+  feeders = Set.of(([design.feeder] + design.others).map(pick => pick % @row.size)).keys()
+  sections = feeders.map(feeder => @row[feeder])
+  widest = (sections.min() else panic("a design has a feeder")) - 1
+  low = sections.sum() - design.below.out_of(widest)
+  high = sections.sum() + design.above.out_of(widest)
+  @recipes.push(feeders)
+  accepted("edition e{@recipes.size - 1} {low} {high} {feeders.map(at => "f{at}").join(" ")}")
+}
+
+fn Margin.out_of(self, widest: Int) -> Int {
+  match self {
+    :exact => 0
+    :half => widest / 2
+    :widest => widest
+  }
+}
+
+fn Model.add_bundle(edit self, editions: [Pick]) -> Exchange {
+  bundle = @readers.size
+  var command = "bundle b{bundle}"
+  for pick in editions {
+    edition = pick % @recipes.size
+    command.add(" r{@readers.size}:e{edition}")
+    @readers.push(Reader { bundle, edition })
+  }
+
+  accepted(command)
+}
+
+// Accepts a fault if, in a trial run to the end, it happens.
+fn Model.add_fault(edit self, plan: Planned) -> Exchange {
+  command = "{plan.fault.name.replace("_", "-")} r{plan.reader} f{plan.feeder}"
+  var trial = copy self
+  trial.planned.push(plan)
+  _ = trial.run()
+  if trial.planned.is_empty() {
+    @planned.push(plan)
+    return accepted(command)
+  }
+
+  reason = match @readers.get(plan.reader) {
+    none => "unknown entry r{plan.reader}"
+    some(reader) if @recipes[reader.edition].has(plan.feeder) => "too-late r{plan.reader}"
+    some(_) => "not-in-edition f{plan.feeder}"
+  }
+
+  Exchange { command, reply: "error {reason}\n" }
+}
+
+fn Model.is_done(self) -> Bool { @readers.all(reader => reader.is_served) }
+
+fn Model.label(self, reader: Int) -> Text { "r{reader} b{@readers[reader].bundle}" }
+
+fn Model.note(edit self, event: Str) { @log.add("{@steps} {event}\n") }
+
+fn Model.step(edit self) {
+  @steps += 1
+  leaving = @hooks.remove(@row.size - 1)
+  @hooks.insert(0, none)
+  if leaving is some(attempt) { @inspect(attempt) }
+  if @hooks[0] is none and @readers.find_where(reader => not reader.is_started) is some(next) {
+    @readers[next].is_started = true
+    @hooks[0] = Attempt { reader: next }
+    @note("started {@label(next)}")
+  }
+
+  for feeder in reverse 0..@row.size {
+    if @hooks[feeder] is some(attempt) { @hooks[feeder] = @feed(attempt, feeder) }
+  }
+}
+
+fn Model.inspect(edit self, attempt: Attempt) {
+  Attempt { reader, thickness, faults } = attempt
+  if faults.last() is some(fault) {
+    reason = match fault {
+      :miss => "incomplete"
+      :silent_miss => "thin"
+      :double => "thick"
+    }
+
+    @note("ejected {@label(reader)} {thickness} {reason}")
+    @note("restarted {@label(reader)}")
+    @hooks[0] = Attempt { reader }
+    return
+  }
+
+  @note("stitched {@label(reader)} {thickness}")
+  @readers[reader].is_served = true
+  bundle = @readers[reader].bundle
+  members = List.filled_by(@readers.size, i => i).filter(i => @readers[i].bundle == bundle)
+  if members.all(i => @readers[i].is_served) {
+    @note("closed b{bundle} {members.map(i => "r{i}").join(" ")}")
+  }
+}
+
+fn Model.feed(edit self, take attempt: Attempt, feeder: Int) -> Attempt {
+  reader = attempt.reader
+  if attempt.faults.has(:miss) or not @recipes[@readers[reader].edition].has(feeder) {
+    return attempt
+  }
+
+  var sections = 1
+  if @planned.find_where(plan => plan.reader == reader and plan.feeder == feeder) is some(at) {
+    fault = @planned[at].fault
+    together = attempt.faults + [fault]
+    if not (together.has(:double) and together.has(:silent_miss)) {
+      @planned.remove(at)
+      attempt.faults = together
+      sections = if fault == :double { 2 } else { 0 }
+      if fault == :miss { @note("missed {@label(reader)} f{feeder}") }
+    }
+  }
+
+  attempt.thickness += sections * @row[feeder]
+  attempt
+}
