@@ -92,7 +92,7 @@ test "any three faults on one copy all happen, and it's still delivered" {
     }
 
     script = model.script(three_feeders, widest([0, 1, 2]), actions)
-    expect script.all(exchange => exchange.reply.ends_with("ok\n"))
+    expect not script.any(exchange => exchange.reply.starts_with("error"))
     expect follow(script).bundle("b0").is_closed()
   }
 }

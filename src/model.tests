@@ -39,6 +39,7 @@ type Model {
 }
 
 // Loads a row of feeders and a first edition, takes the actions, and runs the job to its end.
+// After each action it looks at the chain and at every bundle.
 pub fn script(row: [Int], first: Design, actions: [Action]) -> List<Exchange> {
   var model = Model { row, hooks: List.filled(row.size, none) }
   feeders = List.filled_by(row.size, at => "f{at}:{row[at]}")
@@ -47,12 +48,12 @@ pub fn script(row: [Int], first: Design, actions: [Action]) -> List<Exchange> {
     model.add_edition(first),
   ]
   for action in actions {
-    exchange = model.act(action)
-    exchanges.push(Exchange { ..exchange, is_done: model.is_done() })
+    for exchange in [model.act(action)] + model.look() {
+      exchanges.push(Exchange { ..exchange, is_done: model.is_done() })
+    }
   }
 
-  exchanges.push(model.run())
-  exchanges
+  exchanges + [model.run()] + model.look()
 }
 
 fn accepted(command: Str) -> Exchange { Exchange { command, reply: "ok\n" } }
@@ -132,6 +133,28 @@ fn Model.add_fault(edit self, plan: Planned) -> Exchange {
   }
 
   Exchange { command, reply: "error {reason}\n" }
+}
+
+fn Model.look(self) -> List<Exchange> {
+  var chain = "ok"
+  for feeder, hook in reverse @hooks {
+    if hook is some(attempt) {
+      chain.add(" r{attempt.reader}:f{feeder}:{attempt.thickness}")
+    }
+  }
+
+  var awaited = Map<Int, Text>()
+  for number, reader in @readers {
+    edit names = awaited.get_or_insert(reader.bundle, "")
+    if not reader.is_served { names.add(" r{number}") }
+  }
+
+  statuses = awaited.map((bundle, names) => Exchange {
+    command: "status b{bundle}",
+    reply: if names.is_empty() { "ok closed\n" } else { "ok open{names}\n" },
+  })
+
+  [Exchange { command: "chain", reply: "{chain}\n" }] + statuses
 }
 
 fn Model.is_done(self) -> Bool { @readers.all(reader => reader.is_served) }
