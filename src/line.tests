@@ -1,11 +1,7 @@
 // Compares the line with the plain model in model.tests.
 import random
-import ./model { Action, Design, Exchange, Margin, Pick }
+import ./model { Action, Design, Exchange, Margin, Pick, Row }
 import ./protocol { Command }
-
-// Thin sections often tie, or add up to one another.
-type Section = Int where 1 <= it <= 10_000
-type Row = List<Section> where 1 <= it.size <= 6
 
 fn Line.answer(edit self, command: Command) -> Text {
   var events = ""

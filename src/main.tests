@@ -1,6 +1,7 @@
 // These tests run the real main on a simulated network and clock.
 import tasks
 import server/scenarios { checkpoint, send_sigterm, wait, write_bytes }
+import ./model { Action, Design, Row }
 
 const feeders = "feeders news:400 north:200 south:300 cover:150\n"
 
@@ -132,6 +133,17 @@ test "clients that run at once each have their own line" with scenarios {
 
     for i, reply in replies {
       expect reply == "ok\nok\nok\n1 started ann b\n2 stitched ann b 90{i}\n2 closed b ann\nok\n"
+    }
+  })
+}
+
+test "the server replies as the model does" (row: Row, first: Design, actions: List<Action>)
+    with scenarios {
+  script = model.script(row.map(section => Int(section)), first, actions)
+  with_server(() => {
+    for batch in script.chunks(100) {
+      commands = batch.map(exchange => "{exchange.command}\n").join("")
+      expect send("a", commands) == batch.map(exchange => exchange.reply).join("")
     }
   })
 }

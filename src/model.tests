@@ -5,6 +5,9 @@ import ./book { Fault }
 // A command, the reply to it, and whether every bundle has closed by then.
 pub data Exchange { command: Text, reply: Text, is_done: Bool = true }
 
+type Section = Int where 1 <= it <= 10_000
+pub type Row = List<Section> where 1 <= it.size <= 6
+
 type Few = Int where 0 <= it < 3
 
 // A choice among the job's feeders or editions, counting around them as often as it takes.
