@@ -46,6 +46,31 @@ test "feeders are loaded, and a mistake leaves the connection open" with scenari
   })
 }
 
+test "the longest name and the longest line are accepted" with scenarios {
+  with_server(() => {
+    expect send("a", "feeders {"Az09-_.".pad_end(32, 'x')}:1\n") == "ok\n"
+    expect send("a", "{"chain".pad_end(64 << 10)}\n") == "ok\n"
+    expect send("a", "{"chain".pad_end((64 << 10) + 1)}\n") == "error line-too-long\n"
+  })
+}
+
+test "a command with a word too many is refused, and does nothing" with scenarios {
+  (command, usage) = each(
+    ("miss ann news cover", "miss ENTRY FEEDER"),
+    ("silent-miss ann news cover", "silent-miss ENTRY FEEDER"),
+    ("double ann news cover", "double ENTRY FEEDER"),
+    ("step 1 1", "step [COUNT]"),
+    ("run 1", "run"),
+    ("chain ann", "chain"),
+    ("status leeds york", "status BUNDLE"),
+  )
+  with_server(() => {
+    make_ready("a")
+    expect send("a", "bundle leeds ann:n\n{command}\n") == "ok\nerror usage {usage}\n"
+    expect report("a", "run") == "1 started ann leeds\n5 stitched ann leeds 750\n5 closed leeds ann"
+  })
+}
+
 test "an edition needs a new name and known feeders" with scenarios {
   with_server(() => {
     expect send("a", "edition n 400 400 news\n") == "error unknown feeder news\n"
@@ -239,6 +264,16 @@ test "only a client with a job may be silent for an hour" with scenarios {
   })
 }
 
+test "any client may be silent for a minute, even partway through a line" with scenarios {
+  with_server(() => {
+    expect send("a", "chain\n") == "ok\n"
+    wait(55s)
+    expect send("a", "cha") == ""
+    wait(55s)
+    expect send("a", "in\n") == "ok\n"
+  })
+}
+
 test "a fault can be sent for a remake that a pending fault will cause" with scenarios {
   with_server(() => {
     make_ready("a")
@@ -258,6 +293,30 @@ test "a line that isn't a command closes the connection" with scenarios {
     long = write_bytes("b", "feeders {"x".repeat(64 << 10)}\n", 1s)
     expect long.bytes() == "error line-too-long\n"
     expect long.is_closed()
+  })
+}
+
+// The real limit comes from the machine's memory.
+fn serve_one_client() -> u8 {
+  options = listener.Options { ..talk.options, max_connections: 1 }
+  has_listened = listener.serve(
+    "127.0.0.1",
+    8090,
+    options,
+    _ => {},
+    connection => talk.handle_connection(edit connection),
+    talk.send_goodbye,
+  )
+  if has_listened { 0 } else { 1 }
+}
+
+test "a full server turns a new client away, and keeps the job that it has" with scenarios {
+  scenarios.run(serve_one_client, () => {
+    make_ready("a")
+    turned_away = write_bytes("b", "chain\n", 10s)
+    expect turned_away.bytes() == "error server-full\n"
+    expect turned_away.is_closed()
+    expect send("a", "bundle leeds ann:n\n") == "ok\n"
   })
 }
 

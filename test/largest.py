@@ -91,6 +91,15 @@ def every_fault_on_one_copy():
     assert counts["ejected"] == FAULTS and closed == {"b": ["ann"]}
 
 
+def stop_during_a_long_run(server):
+    """A client that keeps the chain moving holds up neither another client nor a shutdown."""
+    busy = ready_client()
+    busy.send(["step 1000000"] * 4000)
+    assert Client().ask("chain") == "ok"
+    server.terminate()
+    assert server.wait(10) == 0
+
+
 def main():
     command = [os.environ["PROGRAM"], "--listen", f"127.0.0.1:{PORT}"]
     server = subprocess.Popen(command, stdout=subprocess.PIPE)
@@ -99,8 +108,7 @@ def main():
         jobs = [every_quota_at_once, largest_bundles, every_fault_on_one_copy]
         with concurrent.futures.ThreadPoolExecutor() as pool:
             list(pool.map(lambda job: job(), jobs))
-        server.terminate()
-        assert server.wait(10) == 0
+        stop_during_a_long_run(server)
     finally:
         server.kill()
 
