@@ -77,26 +77,40 @@ In each step, the copy that has passed the last feeder is gauged and leaves the 
 A silent connection is closed after a minute, or after an hour once it has begun a job.
 
 ## What's proved, and what's tested
-Proved, for every job and every set of faults:
-- A recipe is accepted just when its name is new, there's room for it, it names real feeders once each, and its range passes a perfect copy but no single miss or double. The edition that's kept under its name has that range and those sections, and never changes.
-- A bundle is accepted just when its name and its entries' names are new and distinct, its editions are known, and there's room for it. It's added open, with the list that was sent. No two bundles or entries in a job share a name, and a bundle's name always leads to that bundle.
+These are proved for every job and every set of faults.
+
+Copies:
 - A copy outside its own edition's thickness range is never stitched.
-- A step reports the copy that it gauges exactly once, as `stitched` or `ejected`, and reports no other copy so. The event has that copy's entry, bundle and thickness, and an ejection's reason is true. Only a copy that's reported as stitched goes into a bundle, in its own entry's slot.
-- An ejected copy is restarted in the same step, for the same entry. A copy that starts is reported once, as `restarted` if it's a remake and otherwise as `started`.
-- A copy is reported as `missed` in the step in which a sensor detects its miss, and in no other. The event names the feeder, which added nothing.
 - After a detected miss, later feeders add nothing to that copy.
 - A stitched copy has exactly one of each of its edition's sections and no others, and such a copy is never ejected.
+- There's at most one copy at each feeder, and the chain holds them in the order of the feeders. A step moves each on by one feeder, and a copy passes every feeder before it's gauged.
+- An ejected copy is restarted in the same step, for the same entry.
+
+Bundles:
 - A bundle closes only with exactly one stitched copy for every entry on its list, in the edition that was ordered.
-- A bundle is reported as `closed` exactly once, in the step that completes it, with the copies that are in it.
 - Within a job, a bundle keeps its name and its list, a stacked magazine stays stacked, and a closed bundle stays closed.
 - Each entry is always in exactly one place: waiting, on the chain or in its bundle. The line is idle just when every bundle has closed.
-- `run` comes to an end: each step lowers a limit on the steps that are left, whatever faults are pending.
-- There's at most one copy at each feeder, and the chain holds them in the order of the feeders. A step moves each on by one feeder, and a copy passes every feeder before it's gauged.
+- Enough steps always bring the line to idle, whatever faults are pending.
+
+Events:
+- A step reports the copy that it gauges exactly once, as `stitched` or `ejected`, and reports no other copy so. The event has that copy's entry, bundle and thickness, and an ejection's reason is true. A copy goes into a bundle just when it's reported as stitched, and in its own entry's slot.
+- A bundle is reported as `closed` exactly once, in the step that completes it, with the copies that are in it.
+- A copy that starts is reported once, as `restarted` if it's a remake and otherwise as `started`.
+- A copy is reported as `missed` in the step in which a sensor detects its miss, and in no other. The event names the feeder, which added nothing.
+
+Commands:
+- A recipe is accepted just when its name is new, the quota allows it, it names real feeders once each, and its range passes a perfect copy but no single miss or double. The edition that's kept under its name has that range and those sections, and doesn't change during the job.
+- A bundle is accepted just when its name and its entries' names are new and distinct, its editions are known, and the quotas allow it. It's added open, with the list that was sent.
+- No two bundles in a job share a name, and nor do two entries. A bundle's name always leads to that bundle.
 - An edition, a bundle or a fault that's refused leaves the line as it was.
 
-Only tested:
-- That every accepted fault happens, the order in which entries start, and the order of events within a step. These are compared with a plain model.
-- Reading commands, writing replies, beginning a new job, timeouts and shutdown.
-- The quotas. The largest jobs take a few seconds and about 64 MB.
+The proofs stop at the machine: they begin with a command that has been parsed, and end with the events that a step returns. The rest is only tested:
+- Which faults are accepted, and that each happens to the copy and at the feeder that it names.
+- The order in which entries start, the order and numbering of events, and that `missed` isn't repeated within a step.
+- That `step` and `run` take the right number of steps and send every event, and the replies to `chain` and `status`.
+- Reading commands, writing replies, which error a refusal gets, beginning a new job, timeouts, a full server and shutdown.
+- The sizes of the quotas. The largest jobs take a few seconds and about 64 MB.
 
-Indexes and arithmetic that aren't proved safe are checked at run time. A failure there would end only that connection.
+The first three are compared with a plain model, reply by reply. Generated jobs have up to 6 feeders, with varied thicknesses, recipes and ranges, and run both on the machine and through the server. A few long jobs, with up to 64 feeders, run on the machine alone.
+
+Indexes and arithmetic that aren't proved safe are checked at run time, as is the rule that a bundle has at least one entry. The proofs are about the calls that pass those checks. A failure there would end only that connection.
