@@ -1,6 +1,6 @@
 // These tests run the real main on a simulated network and clock.
 import tasks
-import server/scenarios { checkpoint, send_sigterm, wait, write_bytes }
+import server/scenarios { checkpoint, send_sigterm, wait, write_bytes, write_bytes_until }
 import ./model { Action, Design, Row }
 
 const feeders = "feeders news:400 north:200 south:300 cover:150\n"
@@ -271,6 +271,36 @@ test "any client may be silent for a minute, even partway through a line" with s
     expect send("a", "cha") == ""
     wait(55s)
     expect send("a", "in\n") == "ok\n"
+  })
+}
+
+// Loads a job whose run has far more events than a connection can hold unread.
+fn load_long_job(connection: Str) {
+  make_ready(connection)
+  orders = List.filled_by(1500, i => "r{i.zero_pad(31)}:n")
+  expect send(connection, "bundle {"b".repeat(32)} {orders.join(" ")}\n") == "ok\n"
+}
+
+// Sends a command, and reads only the start of its reply.
+fn send_and_stop_reading(connection: Str, text: Str) -> Text {
+  write_bytes(connection, text, 0s).bytes().utf8_lossy()
+}
+
+test "a job outlasts a pause partway through a command" with scenarios {
+  with_server(() => {
+    make_ready("a")
+    expect send("a", "bundle leeds ann:n bo") == ""
+    wait(2m)
+    expect send("a", "b:s\nstatus leeds\n") == "ok\nok open ann bob\n"
+  })
+}
+
+test "a job outlasts a pause partway through a reply" with scenarios {
+  with_server(() => {
+    load_long_job("a")
+    expect not send_and_stop_reading("a", "run\n").ends_with("ok\n")
+    wait(5m)
+    expect send("a", "status {"b".repeat(32)}\n").last_bytes(13) == "ok\nok closed\n"
   })
 }
 
