@@ -350,6 +350,44 @@ test "a full server turns a new client away, and keeps the job that it has" with
   })
 }
 
+const long_run = "step\nrun\nchain\n"
+
+test "a pause of under an hour changes no reply, wherever it comes and whoever wants the slot"
+    with scenarios {
+  cut = each(0..=long_run.size)
+  scenarios.run(serve_one_client, () => {
+    load_long_job("a")
+    unbroken = send("a", long_run)
+
+    load_long_job("a")
+    before = send_and_stop_reading("a", long_run[..cut])
+    wait(59m, jumps: 10)
+    expect send("b", "chain\n") == "error server-full\n"
+    expect before + send("a", long_run[cut..]) == unbroken
+  })
+}
+
+test "a longer pause gives up the slot, wherever it comes" with scenarios {
+  scenarios.run(serve_one_client, () => {
+    load_long_job("a")
+    _ = send_and_stop_reading("a", each("", "ru", "run\n"))
+    wait(61m)
+    expect send("b", "chain\n") == "ok\n"
+  })
+}
+
+test "a paused client doesn't hold up a shutdown" with scenarios {
+  with_server(() => {
+    load_long_job("a")
+    _ = send_and_stop_reading("a", each("ru", "run\n"))
+    since = checkpoint()
+    send_sigterm()
+    expect since.exit_codes() == [0]
+    elapsed_ms = checkpoint().at - since.at
+    expect elapsed_ms <= 4000
+  })
+}
+
 test "a shutdown doesn't wait for an idle client" with scenarios {
   with_server(() => {
     expect send("a", feeders) == "ok\n"
