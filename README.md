@@ -74,7 +74,7 @@ In each step, the copy that has passed the last feeder is gauged and leaves the 
 | `quota KIND LIMIT` | A job holds up to 64 feeders, 1000 editions, and 100000 each of bundles, entries and pending faults. |
 | `unknown-command`, `line-too-long`, `server-full` | These close the connection. A line may be up to 64 KiB. |
 
-A silent connection is closed after a minute, or after an hour once it has begun a job.
+A connection that stops sending, or stops reading a reply, is closed after a minute, or after an hour once it has begun a job.
 
 ## What's proved, and what's tested
 These are proved for every job and every set of faults.

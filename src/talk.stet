@@ -9,8 +9,9 @@ import ./refusal { Refusal }
 const max_request_size = 64 << 10
 const max_job_memory = 64 << 20  // measured with every quota full, as in test/largest.py
 
-// A job ends with its connection, and its developer may be stopped in a debugger.
-const job_idle_timeout = 1h
+// A job ends with its connection, and its developer may be stopped in a debugger: between commands,
+// partway through sending one, or partway through reading a reply.
+const max_job_pause = 1h
 
 pub const options: listener.Options = listener.Options {
   read_timeout: 60s,
@@ -44,7 +45,9 @@ fn run_command(edit connection: listener.Connection, edit line: Line, command: C
     :feeders(feeders) => {
       if not line.is_idle() { fail Refusal.busy }
       line = Line(feeders)
-      connection.idle_timeout = job_idle_timeout
+      connection.idle_timeout = max_job_pause
+      connection.read_timeout = max_job_pause
+      connection.write_timeout = max_job_pause
     }
     :edition(recipe) => line.add_edition(recipe)
     :bundle(name, orders) => line.add_bundle(name, orders)
