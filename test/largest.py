@@ -91,6 +91,14 @@ def every_fault_on_one_copy():
     assert counts["ejected"] == FAULTS and closed == {"b": ["ann"]}
 
 
+def many_empty_steps():
+    """An empty chain costs next to nothing to move, however far, and every step still counts."""
+    client = ready_client()
+    client.socket.settimeout(10)
+    client.load(["step 1000000"] * 5000 + [f"bundle b ann:{editions[0]}"])
+    assert client.ask("step") == "5000000001 started ann b"
+
+
 def stop_during_a_long_run(server):
     """A client that keeps the chain moving holds up neither another client nor a shutdown."""
     busy = ready_client()
@@ -105,7 +113,7 @@ def main():
     server = subprocess.Popen(command, stdout=subprocess.PIPE)
     try:
         assert server.stdout.readline().startswith(b"listening on")
-        jobs = [every_quota_at_once, largest_bundles, every_fault_on_one_copy]
+        jobs = [every_quota_at_once, largest_bundles, every_fault_on_one_copy, many_empty_steps]
         with concurrent.futures.ThreadPoolExecutor() as pool:
             list(pool.map(lambda job: job(), jobs))
         stop_during_a_long_run(server)
