@@ -20,12 +20,14 @@ pub type Margin = exact | half | widest
 pub data Design { feeder: Pick, others: List<Pick>, below: Margin, above: Margin }
 
 type EditionPicks = List<Pick> where 1 <= it.size <= 3
+type StepCount = Int where 1 <= it <= 20
 
 pub type Action =
   | edition(Design)
   | bundle(editions: EditionPicks)
   | fault(fault: Fault, from_end: Few, feeder: Pick)
   | step
+  | steps(StepCount)
 
 data Reader { bundle: Int, edition: Int, is_started: Bool = false, is_served: Bool = false }
 data Planned { reader: Int, feeder: Int, fault: Fault }
@@ -75,6 +77,10 @@ fn Model.act(edit self, action: Action) -> Exchange {
     :step => {
       @step()
       @report("step")
+    }
+    :steps(count) => {
+      for _ in 0..count { @step() }
+      @report("step {count}")
     }
   }
 }
