@@ -3,6 +3,7 @@ part of line
 
 // Moves the chain on by one feeder, and returns what happened.
 pub fn Line.step(edit self) -> List<Event> {
+  proved require not @is_idle()
   claim (old self).is_gauging_reported(result)
   claim @has_stacked_only_gauged_book(old self)
   claim @are_closures_reported(result, old @bundles)
@@ -15,8 +16,8 @@ pub fn Line.step(edit self) -> List<Event> {
   )
   claim @are_misses_reported(result, (old self).books_before_gauge())
 
-  // A run comes to an end, since each step brings it closer.
-  claim if not (old self).is_idle() { 0 <= @most_steps_left() < (old self).most_steps_left() }
+  // Each step brings the job's end closer, so a caller can't cause more of them than its job needs.
+  claim 0 <= @most_steps_left() < (old self).most_steps_left()
 
   @steps += 1
   var events = @finish_leading_book()
