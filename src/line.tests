@@ -10,7 +10,9 @@ fn Line.answer(edit self, command: Command) -> Text {
     :edition(recipe) => @add_edition(recipe)
     :bundle(name, orders) => @add_bundle(name, orders)
     :fault(fault, entry, feeder) => @add_fault(fault, entry, feeder)
-    :step(count) => for _ in 0..count { events.add(@step_lines()) }
+    :step(count) => for _ in 0..count {
+      if @is_idle() { @skip_steps(1) } else { events.add(@step_lines()) }
+    }
     :run => while not @is_idle() { events.add(@step_lines()) }
     :chain => return protocol.chain_reply(@chain, @feeders)
     :status(name) => return protocol.status_reply(@bundle(name))

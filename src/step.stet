@@ -26,6 +26,13 @@ pub fn Line.step(edit self) -> List<Event> {
   events
 }
 
+// Nothing happens in the steps of an idle line, so they only have to be counted.
+pub fn Line.skip_steps(edit self, count: Size) {
+  proved require @is_idle()
+
+  @steps += count
+}
+
 // A book that has passed the last feeder is reported once, as stitched or ejected. No other is.
 spec fn Line.is_gauging_reported(self, events: [Event]) -> Bool {
   events.count(event => is_verdict(event)) == Int(@book_at_gauge() is not none)

@@ -52,7 +52,7 @@ fn run_command(edit connection: listener.Connection, edit line: Line, command: C
     :edition(recipe) => line.add_edition(recipe)
     :bundle(name, orders) => line.add_bundle(name, orders)
     :fault(fault, entry, feeder) => line.add_fault(fault, entry, feeder)
-    :step(count) => for _ in 0..count { step(edit connection, edit line) }
+    :step(count) => take_steps(edit connection, edit line, count)
     :run => while not line.is_idle() { step(edit connection, edit line) }
     :chain => return connection.send(protocol.chain_reply(line.chain, line.feeders))
     :status(bundle) => return connection.send(protocol.status_reply(line.bundle(bundle)))
@@ -61,7 +61,16 @@ fn run_command(edit connection: listener.Connection, edit line: Line, command: C
   connection.send("ok\n")
 }
 
+fn take_steps(edit connection: listener.Connection, edit line: Line, count: Int) {
+  for taken in 0..count {
+    if line.is_idle() { return line.skip_steps(count - taken) }
+    step(edit connection, edit line)
+  }
+}
+
 fn step(edit connection: listener.Connection, edit line: Line) {
+  proved require not line.is_idle()
+
   for event in line.step() { connection.send(protocol.event_line(line.steps, event)) }
 
   // A long run mustn't hold up other connections, or a shutdown.

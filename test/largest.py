@@ -84,10 +84,14 @@ def largest_bundles():
     assert client.run()[1] == lists
 
 
-def every_fault_on_one_copy():
+def client_with_longest_run():
     client = ready_client()
     client.load([f"bundle b ann:{editions[0]}"] + [f"double ann {feeders[-1]}"] * FAULTS)
-    counts, closed = client.run()
+    return client
+
+
+def every_fault_on_one_copy():
+    counts, closed = client_with_longest_run().run()
     assert counts["ejected"] == FAULTS and closed == {"b": ["ann"]}
 
 
@@ -101,8 +105,9 @@ def many_empty_steps():
 
 def stop_during_a_long_run(server):
     """A client that keeps the chain moving holds up neither another client nor a shutdown."""
-    busy = ready_client()
+    busy = client_with_longest_run()
     busy.send(["step 1000000"] * 4000)
+    assert busy.replies.readline() == "1 started ann b\n"
     assert Client().ask("chain") == "ok"
     server.terminate()
     assert server.wait(10) == 0
