@@ -24,6 +24,13 @@ pub fn PendingFaults.feed(edit self, edit book: Book) -> Fault? {
   // A book is only spoiled by a fault that was asked for, which is then used up.
   claim @count == old @count - if result is none { 0 } else { 1 }
   claim book.is_spoiled() == ((old book).is_spoiled() or result is not none)
+  claim if result is some(happened) {
+    asked = Feed { place: book.entry.place, feeder: (old book).layers.size }
+    (old @queues).get(asked) is some(queue) and queue.first() == happened
+  }
+
+  // A sensor detects a miss, and nothing else.
+  claim book.has_detected_miss == ((old book).has_detected_miss or result == :miss)
 
   feed = Feed { place: book.entry.place, feeder: book.next_feeder() }
   fault = @next(feed)
