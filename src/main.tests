@@ -304,6 +304,15 @@ test "a job outlasts a pause partway through a reply" with scenarios {
   })
 }
 
+test "a client may send a long job before it reads any reply" with scenarios {
+  with_server(() => {
+    make_ready("a")
+    names = List.filled_by(3000, i => i.zero_pad(32))
+    replies = send("a", names.map(name => "bundle {name} {name}:n\nrun\n").join(""))
+    expect replies.count(" closed ") == names.size
+  })
+}
+
 test "a fault can be sent for a remake that a pending fault will cause" with scenarios {
   with_server(() => {
     make_ready("a")

@@ -7,6 +7,7 @@ import socket
 import subprocess
 
 FEEDERS, EDITIONS, ENTRIES, FAULTS = 64, 1_000, 100_000, 100_000
+MAX_SENT_AHEAD = 24 << 20
 PORT = int(os.environ["PORT"])
 
 
@@ -23,16 +24,17 @@ class Client:
         return self.replies.readline().rstrip("\n")
 
     def load(self, commands):
-        for start in range(0, len(commands), 1000):
-            batch = commands[start:start + 1000]
-            self.send(batch)
-            for command in batch:
-                reply = self.replies.readline()
-                assert reply == "ok\n", (command[:80], reply)
+        self.send(commands)
+        for command in commands:
+            reply = self.replies.readline()
+            assert reply == "ok\n", (command[:80], reply)
 
     def run(self):
-        """Returns how many events there were of each kind, and each closed bundle's entries."""
         self.send(["run"])
+        return self.read_events()
+
+    def read_events(self):
+        """Returns how many events there were of each kind, and each closed bundle's entries."""
         counts, closed = collections.Counter(), {}
         while (line := self.replies.readline()) != "ok\n":
             _, kind, name, *rest = line.split()
@@ -61,13 +63,18 @@ def every_quota_at_once():
     client = ready_client()
     entries, bundles = longest_names("r", ENTRIES), longest_names("b", ENTRIES)
     kinds = ["miss", "silent-miss", "double"]
-    client.load([f"bundle {bundles[i]} {entries[i]}:{editions[i % EDITIONS]}" for i in range(ENTRIES)])
-    client.load([f"{kinds[i % 3]} {entries[i]} {feeders[i % FEEDERS]}" for i in range(FAULTS)])
+    lists = [f"bundle {bundles[i]} {entries[i]}:{editions[i % EDITIONS]}" for i in range(ENTRIES)]
+    faults = [f"{kinds[i % 3]} {entries[i]} {feeders[i % FEEDERS]}" for i in range(FAULTS)]
+    client.load(lists + faults)
     assert client.ask(f"edition more 100 100 {feeders[0]}") == f"error quota edition {EDITIONS}"
     assert client.ask(f"bundle more more:{editions[0]}") == f"error quota bundle {ENTRIES}"
     assert client.ask(f"miss {entries[0]} {feeders[0]}") == f"error quota fault {FAULTS}"
 
-    counts, closed = client.run()
+    # The server has to take in all of this while the run's events wait to be read.
+    ahead = ["chain".ljust(1023)] * (MAX_SENT_AHEAD // 1024)
+    client.send(["run"] + ahead)
+    counts, closed = client.read_events()
+    assert all(client.replies.readline() == "ok\n" for _ in ahead)
     assert counts["stitched"] == counts["closed"] == ENTRIES and counts["ejected"] == FAULTS
     assert closed == {bundle: [entry] for bundle, entry in zip(bundles, entries)}
     assert client.ask("step 1000000") == "ok"
