@@ -39,6 +39,8 @@ The first seven commands each get `ok`, and `run` gets:
 ## Protocol
 A command is one line of words. Its reply is any number of events, and then one line that begins with `ok` or `error`. Blank lines are ignored. A name is 1 to 32 of `A-Z a-z 0-9 - _ .`, and a thickness is 1 to 1000000 micrometers.
 
+You can send up to 24 MiB of commands before you read their replies, which is enough for the largest job. Beyond that, the server waits for you to read.
+
 | Command | What it does |
 |-|-|
 | `feeders FEEDER:THICKNESS...` | Begins a new job, with these feeders in the order that the chain passes them. |
@@ -109,7 +111,7 @@ The proofs stop at the machine: they begin with a command that has been parsed, 
 - The order in which entries start, the order and numbering of events, and that `missed` isn't repeated within a step.
 - That `step` and `run` take the right number of steps and send every event, and the replies to `chain` and `status`.
 - Reading commands, writing replies, which error a refusal gets, beginning a new job, timeouts, a full server and shutdown.
-- The sizes of the quotas. The largest jobs take a few seconds and about 64 MB.
+- The sizes of the quotas. The largest jobs take a few seconds and about 64 MB, or 100 MB if commands are sent far ahead.
 
 The first three are compared with a plain model, reply by reply. Generated jobs have up to 6 feeders, with varied thicknesses, recipes and ranges, and run both on the machine and through the server. A few long jobs, with up to 64 feeders, run on the machine alone.
 

@@ -9,6 +9,10 @@ import ./refusal { Refusal }
 const max_request_size = 64 << 10
 const max_job_memory = 64 << 20  // measured with every quota full, as in test/largest.py
 
+// Enough for the commands of the largest job. Their buffer takes three times this while it grows.
+const max_sent_ahead = 24 << 20
+const max_connection_memory = max_job_memory + 3 * max_sent_ahead
+
 // A job ends with its connection, and its developer may be stopped in a debugger: between commands,
 // partway through sending one, or partway through reading a reply.
 const max_job_pause = 1h
@@ -17,8 +21,8 @@ pub const options: listener.Options = listener.Options {
   read_timeout: 60s,
   shutdown_timeout: 4s,
   files_per_connection: 0,
-  memory_per_connection: max_job_memory,
-  limits: tasks.Limits { cpu: :per_slice(10s), memory: 2 * max_job_memory },
+  memory_per_connection: max_connection_memory,
+  limits: tasks.Limits { cpu: :per_slice(10s), memory: 2 * max_connection_memory },
 }
 
 pub fn handle_connection(edit connection: listener.Connection) {
@@ -29,13 +33,13 @@ pub fn handle_connection(edit connection: listener.Connection) {
     if request.is_blank() { continue }
 
     command = protocol.parse_command(request) catch malformed {
-      connection.send(protocol.malformed_reply(malformed))
+      send(edit connection, protocol.malformed_reply(malformed))
       if malformed is :unknown_command { return }  // The client may speak some other protocol.
       continue
     }
 
     run_command(edit connection, edit line, command) catch Refusal(refusal) {
-      connection.send(protocol.refusal_reply(refusal))
+      send(edit connection, protocol.refusal_reply(refusal))
     }
   }
 }
@@ -54,11 +58,11 @@ fn run_command(edit connection: listener.Connection, edit line: Line, command: C
     :fault(fault, entry, feeder) => line.add_fault(fault, entry, feeder)
     :step(count) => take_steps(edit connection, edit line, count)
     :run => while not line.is_idle() { step(edit connection, edit line) }
-    :chain => return connection.send(protocol.chain_reply(line.chain, line.feeders))
-    :status(bundle) => return connection.send(protocol.status_reply(line.bundle(bundle)))
+    :chain => return send(edit connection, protocol.chain_reply(line.chain, line.feeders))
+    :status(bundle) => return send(edit connection, protocol.status_reply(line.bundle(bundle)))
   }
 
-  connection.send("ok\n")
+  send(edit connection, "ok\n")
 }
 
 fn take_steps(edit connection: listener.Connection, edit line: Line, count: Int) {
@@ -71,10 +75,17 @@ fn take_steps(edit connection: listener.Connection, edit line: Line, count: Int)
 fn step(edit connection: listener.Connection, edit line: Line) {
   proved require not line.is_idle()
 
-  for event in line.step() { connection.send(protocol.event_line(line.steps, event)) }
+  for event in line.step() {
+    send(edit connection, protocol.event_line(line.steps, event))
+  }
 
   // A long run mustn't hold up other connections, or a shutdown.
   if not tasks.yield_now() { fail listener.EndReason.aborted }
+}
+
+// A client may send a whole job before it reads, so a plain `send` could leave both sides waiting.
+fn send(edit connection: listener.Connection, text: Str) {
+  connection.send_while_reading(text, max_sent_ahead)
 }
 
 // The listener calls this whenever a connection ends, unless handle_connection returned normally.
