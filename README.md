@@ -54,6 +54,8 @@ You can send up to 24 MiB of commands before you read their replies, which is en
 | `chain` | Replies `ok ENTRY:FEEDER:THICKNESS...`, with each copy on the chain, the feeder that it has just passed and its thickness so far. |
 | `status BUNDLE` | Replies `ok closed`, or `ok open ENTRY...` with the entries that it still needs. |
 
+One copy never gets both a `double` and a `silent-miss`. Whichever it comes to second waits for the remake.
+
 In each step, the copy that has passed the last feeder is gauged and leaves the chain, one copy starts, and every copy passes its next feeder. An event begins with the number of its step.
 
 | Event | What happened |
@@ -107,7 +109,7 @@ Commands:
 - An edition, a bundle or a fault that's refused leaves the line as it was.
 
 The proofs stop at the machine: they begin with a command that has been parsed, and end with the events that a step returns. The rest is only tested:
-- Which faults are accepted, and that each happens to the copy and at the feeder that it names.
+- Which faults are accepted, that each happens to the copy and at the feeder that it names, and how much a double or a silent miss changes its thickness.
 - The order in which entries start, the order and numbering of events, and that `missed` isn't repeated within a step.
 - That `step` and `run` take the right number of steps and send every event, and the replies to `chain` and `status`.
 - Reading commands, writing replies, which error a refusal gets, beginning a new job, timeouts, a full server and shutdown.
