@@ -1,15 +1,7 @@
 # Notes
 
 ## Open questions
-- **Is a "good copy" one that passes the gauge, or one with the right pages?** We make the two the same, so that no bundle can hold a faulty magazine. That takes two restrictions, which the owner may want lifted in order to simulate faults that slip through:
-  - An edition is refused if its range would pass a copy with one section too few or too many.
-  - One copy never gets both a double and an undetected miss, which could cancel out at the gauge. The second of them waits for the remake, even where their sections differ too much to cancel out.
-- **Do callers share a machine?** We take it that they don't. Each connection has its own, which ends with it, so developers can't disturb each other. But faults can't be sent from a second connection, and a job doesn't survive a reconnect.
-- **Does the chain move by the clock?** We move it only when the caller says so, so that every run can be repeated exactly.
-- **Do bundles have to close in the order of the list?** We close each as soon as it's complete, so one that waits for a remake can be overtaken.
-- **Should a mistyped command end a job?** An unknown command closes the connection, in case the client speaks another protocol, so `rnu` loses the job. We could answer with an error and stay open once a job has begun.
-- **Is every caller trusted?** We take it that they are. There's no sign-in, so one client on the local network can take every connection that fits (about 90 in 24 GB), and keep each for an hour without sending more. We could limit each address, or ask for a token.
-- **Can a bundle's list be longer than a line?** We take it that it can't, which allows about 990 entries with the longest names. More would need a command that continues a list.
+None.
 
 ## Rules that must always hold
 1. A copy outside its own edition's thickness range is never stitched.
@@ -19,10 +11,22 @@
 5. No copy is forgotten: an ejected one is remade for its own bundle, and the line isn't done until every bundle has closed.
 6. A good copy is never thrown away.
 7. A refused command changes nothing, unless README.md says that its error closes the connection.
+8. Once a job has begun, a mistyped command never loses or changes it: every other command gets just the reply that it would have got without that line.
+9. A client that sends an unknown command before it has begun a job is disconnected, and nothing that it sent after that line is carried out.
 
 ## Other rules
+- A connection has begun a job once a `feeders` command on it has been accepted. It stays so until it disconnects, also after every bundle has closed.
+- A good copy is one with the right pages. Two restrictions keep any other from passing the gauge:
+  - An edition is refused if its range would pass a copy with one section too few or too many.
+  - One copy never gets both a double and a silent miss. The second of them waits for the remake, even where their sections differ too much to cancel out.
+- Each connection has its own machine, which ends with it. Faults can't be sent from a second connection, and a job doesn't survive a reconnect.
+- The chain moves only when it's told to.
+- A bundle closes as soon as it's complete, even ahead of an earlier one.
+- Every caller is trusted. There's no sign-in, and no limit for an address.
+- A bundle's list has to fit on one line.
+- A line of nothing but white space, Unicode's included, is blank and not an unknown command.
 - A command needs its line ending. One that's cut off by the end of the connection is dropped, with no reply.
-- Names are case-sensitive. An entry's name is unique in the whole job, even after its bundle has closed.
+- Commands and names are case-sensitive. An entry's name is unique in the whole job, even after its bundle has closed.
 - A bundle may mix editions. It needs at least one entry.
 - Editions and bundles can be added while copies are on the chain, but can't be changed or removed.
 - Sections are gathered in the order of the feeders, whatever order a recipe names them in.
