@@ -76,7 +76,10 @@ In each step, the copy that has passed the last feeder is gauged and leaves the 
 | `not-in-edition FEEDER`, `too-late ENTRY` | The fault wouldn't happen: the copy doesn't use that feeder, or is past it with no remake to come. |
 | `busy` | A new job can't begin while a bundle is open. Reconnect to abandon a job. |
 | `quota KIND LIMIT` | A job holds up to 64 feeders, 1000 editions, and 100000 each of bundles, entries and pending faults. |
-| `unknown-command`, `line-too-long`, `server-full` | These close the connection. A line may be up to 64 KiB. |
+| `unknown-command` | The line's first word isn't a command. Commands are case-sensitive. Once the connection has begun a job, it stays open and nothing changes. Before that it's closed, since the client may speak another protocol. |
+| `line-too-long`, `server-full` | These close the connection. A line may be up to 64 KiB. |
+
+A connection has begun a job once a `feeders` command on it has been accepted, and stays so until it disconnects.
 
 A connection that stops sending, or stops reading a reply, is closed after a minute, or after an hour once it has begun a job.
 

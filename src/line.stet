@@ -100,6 +100,9 @@ pub fn Line.new(take feeders: List<Feeder>) -> Line {
   Line { feeders }
 }
 
+// A job begins with its feeders, and is still there after every bundle has closed.
+pub fn Line.has_job(self) -> Bool { not @feeders.is_empty() }
+
 // An edition can't be redefined, so a copy's recipe and range never change while it's being made.
 pub fn Line.add_edition(edit self, recipe: Recipe) {
   claim succeeds

@@ -323,13 +323,103 @@ test "a fault can be sent for a remake that a pending fault will cause" with sce
   })
 }
 
-test "a line that isn't a command closes the connection" with scenarios {
+test "before a job, a line that isn't a command closes the connection" with scenarios {
   with_server(() => {
     unknown = write_bytes("a", "hello\n{feeders}", 1s)
     expect unknown.bytes() == "error unknown-command\n"
     expect unknown.is_closed()
 
     long = write_bytes("b", "feeders {"x".repeat(64 << 10)}\n", 1s)
+    expect long.bytes() == "error line-too-long\n"
+    expect long.is_closed()
+  })
+}
+
+test "only feeders that are accepted begin a job" with scenarios {
+  (command, reply) = each(
+    ("feeders a:100 a:200", "error duplicate feeder a"),
+    ("feeders", "error usage feeders FEEDER:THICKNESS..."),
+    ("step", "ok"),
+  )
+  with_server(() => {
+    make_ready("other")
+    expect send("a", "{command}\n") == "{reply}\n"
+    unknown = write_bytes("a", "rnu\n", 1s)
+    expect unknown.bytes() == "error unknown-command\n"
+    expect unknown.is_closed()
+  })
+}
+
+fn load_short_job(connection: Str) {
+  for command in ["feeders a:100 b:200", "edition e 290 310 a b", "bundle k x:e y:e"] {
+    expect send(connection, "{command}\n") == "ok\n"
+  }
+}
+
+test "a job outlasts a mistyped command" with scenarios {
+  with_server(() => {
+    load_short_job("a")
+    expect send("a", "rnu\n") == "error unknown-command\n"
+    expect report("a", "run") == """
+      1 started x k
+      2 started y k
+      3 stitched x k 300
+      4 stitched y k 300
+      4 closed k x y
+      """
+  })
+}
+
+test "a mistyped command leaves the chain and the pending faults alone" with scenarios {
+  with_server(() => {
+    load_short_job("a")
+    expect send("a", "double x b\n") == "ok\n"
+    expect report("a", "step") == "1 started x k"
+    expect send("a", "stpe 5\n") == "error unknown-command\n"
+    expect send("a", "chain\n") == "ok x:a:100\n"
+    expect report("a", "run") == """
+      2 started y k
+      3 ejected x k 500 thick
+      3 restarted x k
+      4 stitched y k 300
+      5 stitched x k 300
+      5 closed k x y
+      """
+  })
+}
+
+test "each unknown command gets one error, and what's behind it is answered" with scenarios {
+  with_server(() => {
+    load_short_job("a")
+    lines = concat(["RUN\n", [0xFF, 0xFE], "\nGET / HTTP/1.1\nstatus k\n"])
+    expect write_bytes("a", lines, 1s).bytes()
+      == "{"error unknown-command\n".repeat(3)}ok open x y\n"
+  })
+}
+
+test "a job has still begun after its last bundle has closed" with scenarios {
+  with_server(() => {
+    load_short_job("a")
+    _ = report("a", "run")
+    expect send("a", "help\n") == "error unknown-command\n"
+    expect send("a", "status k\n") == "ok closed\n"
+    expect send("a", "feeders c:50\n") == "ok\n"
+  })
+}
+
+test "a job has still begun after other feeders are refused" with scenarios {
+  with_server(() => {
+    expect send("a", "feeders a:100\n") == "ok\n"
+    expect send("a", "feeders a:100 a:200\n") == "error duplicate feeder a\n"
+    expect send("a", "rnu\n") == "error unknown-command\n"
+    expect send("a", "edition e 100 100 a\n") == "ok\n"
+  })
+}
+
+test "a line that's too long closes the connection, even during a job" with scenarios {
+  with_server(() => {
+    load_short_job("a")
+    long = write_bytes("a", "{"x".repeat(70_000)}\n", 1s)
     expect long.bytes() == "error line-too-long\n"
     expect long.is_closed()
   })

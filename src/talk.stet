@@ -34,7 +34,9 @@ pub fn handle_connection(edit connection: listener.Connection) {
 
     command = protocol.parse_command(request) catch malformed {
       send(edit connection, protocol.malformed_reply(malformed))
-      if malformed is :unknown_command { return }  // The client may speak some other protocol.
+
+      // Until it has begun a job, the client may be speaking some other protocol.
+      if malformed is :unknown_command and not line.has_job() { return }
       continue
     }
 
