@@ -173,6 +173,34 @@ test "the server replies as the model does" (row: Row, first: Design, actions: L
   })
 }
 
+// Any bytes at all, as one line whose first word has a `?` in it and so is no command.
+fn mistyped(bytes: [u8]) -> List<u8> {
+  line = bytes.filter(byte => byte != '\n')
+  end = line.find_where(byte => byte.is_space()) else line.size
+  concat([line[..end], "?", line[end..], "\n"])
+}
+
+test "a mistyped line after each command of a job changes no other reply" (
+  row: Row,
+  first: Design,
+  actions: List<Action>,
+  noise: List<List<u8>>,
+) with scenarios {
+  script = model.script(row.map(section => Int(section)), first, actions)
+  with_server(() => {
+    for batch in script.chunks(100) {
+      var lines = List<u8>(), replies = ""
+      for at, exchange in batch {
+        lines.extend("{exchange.command}\n")
+        lines.extend(mistyped(noise.get(at) else exchange.command.bytes))
+        replies.add("{exchange.reply}error unknown-command\n")
+      }
+
+      expect write_bytes("a", lines, 1s).bytes().utf8_lossy() == replies
+    }
+  })
+}
+
 test "a missed copy is remade ahead of the list, and its bundle waits for it" with scenarios {
   with_server(() => {
     make_ready("a")
