@@ -26,6 +26,7 @@ None.
 - A bundle's list has to fit on one line.
 - A line of nothing but white space, Unicode's included, is blank and not an unknown command.
 - A command needs its line ending. One that's cut off by the end of the connection is dropped, with no reply.
+- HTTP, TLS and STUN are read as lines like anything else, so they get `error unknown-command` once a line has ended.
 - Commands and names are case-sensitive. An entry's name is unique in the whole job, even after its bundle has closed.
 - A bundle may mix editions. It needs at least one entry.
 - Editions and bundles can be added while copies are on the chain, but can't be changed or removed.

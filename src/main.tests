@@ -363,6 +363,32 @@ test "before a job, a line that isn't a command closes the connection" with scen
   })
 }
 
+// A web page can make a browser send HTTP, TLS or STUN to any port, with commands behind it.
+test "a client that speaks another protocol is told so, and gets nothing done" with scenarios {
+  tls_hello: List<u8> = [0x16, 3, 1, 2, 0, 1, 0, 1, 0xFC, 3, 3]
+  stun_request = concat([[0, 1, 0, 0, 0x21, 0x12, 0xA4, 0x42], "transaction1"])
+  opening = each(
+    copy "GET / HTTP/1.1".bytes,
+    copy "POST / HTTP/1.1\r\nHost: example.com\r\n\r\n".bytes,
+    tls_hello,
+    stun_request,
+  )
+  with_server(() => {
+    reply = write_bytes("a", concat([opening, "\nfeeders a:100\n"]), 1s)
+    expect reply.bytes() == "error unknown-command\n"
+    expect reply.is_closed()
+  })
+}
+
+test "an HTTP request begins no job, even if its method is a command" with scenarios {
+  with_server(() => {
+    reply = write_bytes("a", "feeders /a:1 HTTP/1.1\r\nHost: example.com\r\n\r\n{feeders}", 1s)
+    expect reply.bytes()
+      == "error bad-name use 1 to 32 of A-Z a-z 0-9 - _ .\nerror unknown-command\n"
+    expect reply.is_closed()
+  })
+}
+
 test "only feeders that are accepted begin a job" with scenarios {
   (command, reply) = each(
     ("feeders a:100 a:200", "error duplicate feeder a"),

@@ -23,6 +23,10 @@ pub const options: listener.Options = listener.Options {
   files_per_connection: 0,
   memory_per_connection: max_connection_memory,
   limits: tasks.Limits { cpu: :per_slice(10s), memory: 2 * max_connection_memory },
+
+  // Otherwise the listener closes on HTTP with no reply. A web page still can't get a command run,
+  // since whatever a browser sends has an unknown command before the page's own lines.
+  http: true,
 }
 
 pub fn handle_connection(edit connection: listener.Connection) {
