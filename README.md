@@ -111,13 +111,18 @@ Commands:
 - No two bundles in a job share a name, and nor do two entries. A bundle's name always leads to that bundle.
 - An edition, a bundle or a fault that's refused leaves the line as it was.
 
-The proofs stop at the machine: they begin with a command that has been parsed, and end with the events that a step returns. The rest is only tested:
+Unknown commands:
+- Once a connection has begun a job, an unknown command doesn't close it, and nothing is run for that line.
+- Before that, nothing that's sent after an unknown command is carried out.
+
+The proofs begin with a line that has been parsed or found to be no command, and end with the events that a step returns. The rest is only tested:
 - Which faults are accepted, that each happens to the copy and at the feeder that it names, and how much a double or a silent miss changes its thickness.
 - The order in which entries start, the order and numbering of events, and that `missed` isn't repeated within a step.
 - That `step` and `run` take the right number of steps and send every event, and the replies to `chain` and `status`.
+- That an unknown command during a job gets one reply, and changes no other command's.
 - Reading commands, writing replies, which error a refusal gets, beginning a new job, timeouts, a full server and shutdown.
 - The sizes of the quotas. The largest jobs take a few seconds and about 64 MB, or 100 MB if commands are sent far ahead.
 
-The first three are compared with a plain model, reply by reply. Generated jobs have up to 6 feeders, with varied thicknesses, recipes and ranges, and run both on the machine and through the server. A few long jobs, with up to 64 feeders, run on the machine alone.
+The first four are compared with a plain model, reply by reply. Generated jobs have up to 6 feeders, with varied thicknesses, recipes and ranges, and run both on the machine and through the server. A few long jobs, with up to 64 feeders, run on the machine alone.
 
 Indexes and arithmetic that aren't proved safe are checked at run time, as is the rule that a bundle has at least one entry. The proofs are about the calls that pass those checks. A failure there would end only that connection.

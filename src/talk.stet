@@ -30,8 +30,31 @@ pub const options: listener.Options = listener.Options {
 }
 
 pub fn handle_connection(edit connection: listener.Connection) {
+  // It only hangs up for an unknown command, and never once feeders have been accepted.
+  claim if succeeds {
+    protocol.parse_command failed :unknown_command and Line.new never returned _
+  }
+
+  // Otherwise it goes on until it can't read or write, or a step is cut short.
+  claim if fails {
+    listener.Connection.read_line failed
+      or listener.Connection.send_while_reading failed
+      or step failed
+  }
+
+  // Until feeders have been accepted, nothing more is read or run after an unknown command.
+  claim before listener.Connection.read_line(_, _) { may_go_on() }
+  claim before run_command(_, _, _) { may_go_on() }
+
+  // A line that isn't a command is never run.
+  claim before run_command(_, _, command) {
+    last protocol.parse_command returned parsed and parsed == command
+  }
+
   var line = Line.empty()
   loop {
+    invariant line.has_job() == (Line.new returned _)
+
     connection.mark_idle()  // A shutdown doesn't wait for a connection that is between requests.
     request = connection.read_line(max_request_size).utf8_lossy()
     if request.is_blank() { continue }
@@ -48,6 +71,10 @@ pub fn handle_connection(edit connection: listener.Connection) {
       send(edit connection, protocol.refusal_reply(refusal))
     }
   }
+}
+
+spec fn may_go_on() -> Bool {
+  protocol.parse_command never failed :unknown_command or Line.new returned _
 }
 
 fn run_command(edit connection: listener.Connection, edit line: Line, command: Command) {
