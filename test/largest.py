@@ -7,7 +7,7 @@ import socket
 import subprocess
 
 FEEDERS, EDITIONS, ENTRIES, FAULTS = 64, 1_000, 100_000, 100_000
-MAX_SENT_AHEAD = 24 << 20
+MAX_LINE, MAX_SENT_AHEAD = 64 << 10, 24 << 20
 PORT = int(os.environ["PORT"])
 
 
@@ -110,6 +110,16 @@ def many_empty_steps():
     assert client.ask("step") == "5000000001 started ann b"
 
 
+def longest_unknown_commands():
+    client = ready_client()
+    client.load([f"bundle b ann:{editions[0]}"])
+    line = b"\xff" * MAX_LINE + b"\n"
+    count = MAX_SENT_AHEAD // len(line)
+    client.socket.sendall(line * count)
+    assert all(client.replies.readline() == "error unknown-command\n" for _ in range(count))
+    assert client.run()[1] == {"b": ["ann"]}
+
+
 def stop_during_a_long_run(server):
     """A client that keeps the chain moving holds up neither another client nor a shutdown."""
     busy = client_with_longest_run()
@@ -125,7 +135,13 @@ def main():
     server = subprocess.Popen(command, stdout=subprocess.PIPE)
     try:
         assert server.stdout.readline().startswith(b"listening on")
-        jobs = [every_quota_at_once, largest_bundles, every_fault_on_one_copy, many_empty_steps]
+        jobs = [
+            every_quota_at_once,
+            largest_bundles,
+            every_fault_on_one_copy,
+            many_empty_steps,
+            longest_unknown_commands,
+        ]
         with concurrent.futures.ThreadPoolExecutor() as pool:
             list(pool.map(lambda job: job(), jobs))
         stop_during_a_long_run(server)
