@@ -45,7 +45,7 @@ You can send up to 24 MiB of commands before you read their replies, which is en
 |-|-|
 | `feeders FEEDER:THICKNESS...` | Begins a new job, with these feeders in the order that the chain passes them. |
 | `edition EDITION MIN MAX FEEDER...` | Adds a recipe: the thickness range, with both ends included, and the feeders that each add one section. |
-| `bundle BUNDLE ENTRY:EDITION...` | Adds a bundle to the end of the job, with an entry for each copy. |
+| `bundle BUNDLE ENTRY:EDITION...` | Adds a bundle to the end of the job, with an entry for each copy. Its list has to fit on one line, which holds about 990 entries with the longest names. |
 | `miss ENTRY FEEDER` | The next time that the feeder should add to that copy, it drops nothing, and its sensor detects that. |
 | `silent-miss ENTRY FEEDER` | The same, but the sensor doesn't notice. |
 | `double ENTRY FEEDER` | The feeder drops two sections, and the sensor doesn't notice. |
@@ -119,10 +119,10 @@ The proofs begin with a line that has been parsed or found to be no command, and
 - Which faults are accepted, that each happens to the copy and at the feeder that it names, and how much a double or a silent miss changes its thickness.
 - The order in which entries start, the order and numbering of events, and that `missed` isn't repeated within a step.
 - That `step` and `run` take the right number of steps and send every event, and the replies to `chain` and `status`.
-- That an unknown command during a job gets one reply, and changes no other command's.
+- Which lines are unknown commands, and that each gets one reply and, during a job, changes no other command's.
 - Reading commands, writing replies, which error a refusal gets, beginning a new job, timeouts, a full server and shutdown.
 - The sizes of the quotas. The largest jobs take a few seconds and about 64 MB, or 100 MB if commands are sent far ahead.
 
-The first four are compared with a plain model, reply by reply. Generated jobs have up to 6 feeders, with varied thicknesses, recipes and ranges, and run both on the machine and through the server. A few long jobs, with up to 64 feeders, run on the machine alone.
+The first three are compared with a plain model, reply by reply. Generated jobs have up to 6 feeders, with varied thicknesses, recipes and ranges, and run both on the machine and through the server, where they're also sent with a mistyped line after each command. A few long jobs, with up to 64 feeders, run on the machine alone.
 
 Indexes and arithmetic that aren't proved safe are checked at run time, as is the rule that a bundle has at least one entry. The proofs are about the calls that pass those checks. A failure there would end only that connection.
