@@ -13,6 +13,9 @@ None.
 7. A refused command changes nothing, unless README.md says that its error closes the connection.
 8. Once a job has begun, a mistyped command never loses or changes it: every other command gets just the reply that it would have got without that line.
 9. A client that sends an unknown command before it has begun a job is disconnected, and nothing that it sent after that line is carried out.
+10. No feeder drops a section that its hopper doesn't hold, and every section that's dropped is counted exactly once: on the chain, stitched or wasted.
+11. A stop never harms a job. Once refilled, it gives the events and step numbers that it would have given with unlimited hoppers, apart from `low`.
+12. With no fault pending, and at least `needed` in every hopper, `run` closes every bundle.
 
 ## Other rules
 - A connection has begun a job once a `feeders` command on it has been accepted. It stays so until it disconnects, also after every bundle has closed.
@@ -31,6 +34,12 @@ None.
 - A bundle may mix editions. It needs at least one entry.
 - Editions and bundles can be added while copies are on the chain, but can't be changed or removed.
 - Sections are gathered in the order of the feeders, whatever order a recipe names them in.
-- A new job forgets the last one's editions and bundles, and counts its steps from 1 again. Steps of an empty chain are counted too.
+- A new job forgets the last one's editions and bundles, and counts its steps from 1 again. It has unlimited hoppers, no warning levels and counts of zero. Steps of an empty chain are counted too.
 - A copy with a detected miss rides on to the gauge, and is ejected even if its thickness is in range.
 - Several faults for the same entry and feeder happen in the order that they were sent, each to a different copy. There's no limit on remakes.
+- Hoppers have no bearing on which faults, editions or bundles are accepted, or on `busy`.
+- A remake starts in the step that ejects its copy, so a first hopper that can't supply the remake holds up the ejection too.
+- A double or a silent miss that waits for the remake leaves an ordinary feed, which takes one section.
+- A warning level that's set while a hopper is unlimited still applies once it's loaded.
+- A spoiled copy's sections count as `chain` until it's ejected. Unless a miss has been detected, later feeders still add to it, and `needed` includes those sections as well as its remake's.
+- `load`, `warn` and `hopper` report a malformed argument before an unknown feeder. Before a job every feeder is unknown, and that error leaves the connection open.
