@@ -49,6 +49,7 @@ You can send up to 24 MiB of commands before you read their replies, which is en
 | `miss ENTRY FEEDER` | The next time that the feeder should add to that copy, it drops nothing, and its sensor detects that. |
 | `silent-miss ENTRY FEEDER` | The same, but the sensor doesn't notice. |
 | `double ENTRY FEEDER` | The feeder drops two sections, and the sensor doesn't notice. |
+| `load FEEDER COUNT` | Puts 0 to 1000000 sections into the feeder's hopper. A hopper is unlimited until its first load, which leaves it holding just COUNT. |
 | `step [COUNT]` | Moves the chain on by one feeder, or by up to 1000000. |
 | `run` | Moves the chain until every bundle has closed. |
 | `chain` | Replies `ok ENTRY:FEEDER:THICKNESS...`, with each copy on the chain, the feeder that it has just passed and its thickness so far. |
@@ -57,6 +58,8 @@ You can send up to 24 MiB of commands before you read their replies, which is en
 One copy never gets both a `double` and a `silent-miss`. Whichever it comes to second waits for the remake.
 
 In each step, the copy that has passed the last feeder is gauged and leaves the chain, one copy starts, and every copy passes its next feeder. An event begins with the number of its step.
+
+A step happens only if every hopper holds all that the step would take from it: one section for an ordinary feed, two for a double, and none for either kind of miss or for a copy that the feeder skips. Otherwise no part of it happens, and it isn't counted. `step` or `run` then ends at once with `ok stopped FEEDER...`, which names every feeder that's short, in order. All other commands work as usual during a stop, and the next `step` or `run` tries again.
 
 | Event | What happened |
 |-|-|
@@ -75,7 +78,7 @@ In each step, the copy that has passed the last feeder is gauged and leaves the 
 | `range-too-wide FEEDER` | The range would pass a copy for which this feeder had missed or doubled. |
 | `not-in-edition FEEDER`, `too-late ENTRY` | The fault wouldn't happen: the copy doesn't use that feeder, or is past it with no remake to come. |
 | `busy` | A new job can't begin while a bundle is open. Reconnect to abandon a job. |
-| `quota KIND LIMIT` | A job holds up to 64 feeders, 1000 editions, and 100000 each of bundles, entries and pending faults. |
+| `quota KIND LIMIT` | A job holds up to 64 feeders, 1000 editions, and 100000 each of bundles, entries and pending faults. A hopper holds up to 1000000 sections. |
 | `unknown-command` | The line's first word isn't a command. Commands are case-sensitive. Once the connection has begun a job, it stays open and nothing changes. Before that it's closed, since the client may speak another protocol. |
 | `line-too-long`, `server-full` | These close the connection. A line may be up to 64 KiB. |
 

@@ -45,6 +45,12 @@ pub fn Book.is_gathered(self) -> Bool { @layers.size == @entry.edition.sections.
 
 pub fn Book.is_spoiled(self) -> Bool { @has_detected_miss or @hidden_fault is not none }
 
+// How many of a feeder's sections are in the book.
+pub fn Book.sections_from(self, feeder: Int) -> Int {
+  layer = @layers.get(feeder) else return 0
+  if layer == 0 { 0 } else if layer == @entry.edition.sections[feeder] { 1 } else { 2 }
+}
+
 // It has one of each of its edition's sections, and no others.
 pub spec fn Book.is_perfect(self) -> Bool { @layers == @entry.edition.sections }
 
@@ -56,8 +62,24 @@ pub spec fn Book.has_moved_on_from(self, earlier: Book) -> Bool {
     and if earlier.has_detected_miss { @has_detected_miss and @layers.last() == 0 } else { true }
 }
 
-// Takes the book past its next feeder, and returns whether `fault` happened there. It doesn't if
-// the feeder has nothing to add, or if it could cancel out an earlier fault at the gauge.
+// The book has yet to pass this feeder, which has no reason so far to skip it.
+fn Book.awaits(self, feeder: Int) -> Bool {
+  feeder >= @next_feeder() and @entry.edition.draws_on(feeder) and not @has_detected_miss
+}
+
+// A fault doesn't happen if the next feeder has nothing to add, or if it could cancel out an
+// earlier fault at the gauge.
+fn Book.would_suffer(self, fault: Fault?) -> Bool {
+  fault is not none and @awaits(@next_feeder()) and not could_cancel_out(@hidden_fault, fault)
+}
+
+// How many sections the next feeder would drop, with this fault pending there.
+pub fn Book.next_drop(self, fault: Fault?) -> Int {
+  if not @would_suffer(fault) { return Int(@awaits(@next_feeder())) }
+  if fault == :double { 2 } else { 0 }
+}
+
+// Takes the book past its next feeder, and returns whether `fault` happened there.
 pub fn Book.pass_feeder(edit self, fault: Fault?) -> Bool {
   proved require not @is_gathered()
 
@@ -65,13 +87,10 @@ pub fn Book.pass_feeder(edit self, fault: Fault?) -> Bool {
   claim if old @has_detected_miss { @layers == old @layers + [0] }
   claim @has_detected_miss == (old @has_detected_miss or (result and fault == :miss))
 
-  section = if @has_detected_miss { 0 } else { @entry.edition.sections[@next_feeder()] }
-  if section == 0 or fault is none or could_cancel_out(@hidden_fault, fault) {
-    @layers.push(section)
-    return false
-  }
+  has_happened = @would_suffer(fault)
+  @layers.push(@next_drop(fault) * @entry.edition.sections[@next_feeder()])
+  if not has_happened { return false }
 
-  @layers.push(if fault == :double { 2 * section } else { 0 })
   if fault == :miss { @has_detected_miss = true } else { @hidden_fault = fault }
   true
 }

@@ -39,6 +39,11 @@ pub fn PendingFaults.feed(edit self, edit book: Book) -> Fault? {
   fault
 }
 
+// How many sections `feed` would add to the book.
+pub fn PendingFaults.next_drop(self, book: Book) -> Int {
+  book.next_drop(@next(Feed { place: book.entry.place, feeder: book.next_feeder() }))
+}
+
 // Returns whether a fault is waiting for the book at a feeder that it has yet to pass.
 pub fn PendingFaults.will_spoil(self, book: Book) -> Bool {
   any feeder in book.next_feeder()..book.entry.edition.sections.size {

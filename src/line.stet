@@ -4,6 +4,7 @@ part step
 import ./book { Book, Defect, Entry, Fault, Place }
 import ./bundle { Bundle, Delivery }
 import ./faults { Feed, PendingFaults }
+import ./hopper { Hopper }
 import ./recipe { Edition, Feeder, Recipe, find_feeder }
 import ./refusal { Kind, Refusal, check_distinct, check_quota }
 
@@ -20,6 +21,7 @@ pub type Event =
 
 pub type Line {
   pub readonly feeders: List<Feeder> = [],  // in the order that the chain passes them
+  hoppers: List<Hopper> = [],               // one for each feeder
   editions: Map<Text, Frozen<Edition>> = Map(),
   bundles: List<Bundle> = [],
   bundle_numbers: Map<Text, Size> = Map(),
@@ -97,7 +99,7 @@ pub fn Line.empty() -> Line { Line {} }
 pub fn Line.new(take feeders: List<Feeder>) -> Line {
   check_quota(:feeder, feeders.size)
   check_distinct(:feeder, feeders.map(feeder => feeder.name))
-  Line { feeders }
+  Line { hoppers: List.filled(feeders.size, Hopper()), feeders }
 }
 
 // A job begins with its feeders, and is still there after every bundle has closed.
@@ -227,6 +229,10 @@ fn Line.is_still_to_come(self, feed: Feed) -> Bool {
     some(book) => book.next_feeder() <= feed.feeder or book.is_spoiled() or @faults.will_spoil(book)
     none => @bundles[feed.place.bundle].slots[feed.place.slot] is none
   }
+}
+
+pub fn Line.load(edit self, feeder_name: Str, count: Size) {
+  @hoppers[find_feeder(@feeders, feeder_name)].load(count)
 }
 
 pub fn Line.bundle(self, name: Str) -> read Bundle {

@@ -10,15 +10,24 @@ fn Line.answer(edit self, command: Command) -> Text {
     :edition(recipe) => @add_edition(recipe)
     :bundle(name, orders) => @add_bundle(name, orders)
     :fault(fault, entry, feeder) => @add_fault(fault, entry, feeder)
+    :load(feeder, count) => @load(feeder, count)
     :step(count) => for _ in 0..count {
+      if @stopped_reply() is some(stop) { return events + stop }
       if @is_idle() { @skip_steps(1) } else { events.add(@step_lines()) }
     }
-    :run => while not @is_idle() { events.add(@step_lines()) }
+    :run => while not @is_idle() {
+      if @stopped_reply() is some(stop) { return events + stop }
+      events.add(@step_lines())
+    }
     :chain => return protocol.chain_reply(@chain, @feeders)
     :status(name) => return protocol.status_reply(@bundle(name))
   }
 
   events + "ok\n"
+}
+
+fn Line.stopped_reply(self) -> Text? {
+  if @short_feeders().is_empty() { none } else { protocol.stopped_reply(@short_feeders()) }
 }
 
 fn Line.step_lines(edit self) -> Text {
@@ -34,7 +43,7 @@ fn follow(script: [Exchange]) -> Line {
     expect Exchange { command: exchange.command, reply, is_done: line.is_idle() } == exchange
   }
 
-  expect line.faults.count == 0
+  expect line.is_idle() and line.faults.count == 0
   line
 }
 
@@ -72,10 +81,12 @@ test "it does so in a long job, on up to 64 feeders" {
   size = each(1, 2, 5, 64)
   var rng = random.new(u64(size))
   row = List.filled_by(size, _ => 1 + rng.below(9))
+  has_hoppers = each(false, true)
   actions = List.filled_by(400, _ => match rng.below(20) {
     0 => Action.edition(draw_design(edit rng))
     1..=4 => :bundle(List.filled_by(1 + rng.below(3), _ => rng.below(64)))
     5..=9 => :fault(Fault.all[rng.below(3)], rng.below(3), rng.below(64))
+    10..=12 if has_hoppers => :load(21 * rng.below(4), rng.below(7))
     else => :step
   })
 
@@ -83,8 +94,10 @@ test "it does so in a long job, on up to 64 feeders" {
 }
 
 test "any three faults on one copy all happen, and it's still delivered" {
+  has_empty_hoppers = each(false, true)
   for code in 0..9 * 9 * 9 {
     var actions: List<Action> = [:bundle([0])]
+    if has_empty_hoppers { actions.extend([:load(0, 0), :load(1, 0), :load(2, 0)]) }
     for choice in [code % 9, code / 9 % 9, code / 81] {
       actions.push(:fault(Fault.all[choice % 3], 0, choice / 3))
     }

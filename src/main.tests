@@ -551,3 +551,49 @@ test "a shutdown doesn't wait for an idle client" with scenarios {
     expect elapsed_ms < 1000
   })
 }
+
+// Sends a command and checks its reply, whose lines are given with slashes between them.
+fn ask(command: Str, reply: Str = "ok") {
+  expect (command, send("a", "{command}\n")) == (command, "{reply.replace(" / ", "\n")}\n")
+}
+
+test "a stop names every feeder that's short, and the next step tries again" with scenarios {
+  with_server(() => {
+    load_short_job("a")
+    ask("load a 1")
+    ask("load b 0")
+    ask("step", "1 started x k / ok")
+    ask("step", "ok stopped a b")
+    ask("load b 2")
+    ask("run", "ok stopped a")
+    ask("load a 1")
+    ask("run", "2 started y k / 3 stitched x k 300 / 4 stitched y k 300 / 4 closed k x y / ok")
+    ask("step 9")
+  })
+}
+
+test "a copy isn't ejected until its remake can start" with scenarios {
+  with_server(() => {
+    load_short_job("a")
+    ask("load a 2")
+    ask("silent-miss x b")
+    ask("step 9", "1 started x k / 2 started y k / ok stopped a")
+    ask("chain", "ok x:b:100 y:a:100")
+
+    // A remake that's going to miss needs no section.
+    ask("miss x a")
+    ask("step", "3 ejected x k 100 thin / 3 restarted x k / 3 missed x k a / ok")
+  })
+}
+
+test "a double that waits for the remake takes two sections only then" with scenarios {
+  with_server(() => {
+    load_short_job("a")
+    ask("load b 1")
+    ask("silent-miss x a")
+    ask("double x b")
+    ask("run", "1 started x k / 2 started y k / ok stopped b")
+    ask("load b 2")
+    ask("run", "3 ejected x k 200 thin / 3 restarted x k / ok stopped b")
+  })
+}

@@ -21,13 +21,16 @@ pub data Design { feeder: Pick, others: List<Pick>, below: Margin, above: Margin
 
 type EditionPicks = List<Pick> where 1 <= it.size <= 3
 type StepCount = Int where 1 <= it <= 20
+type Handful = Int where 0 <= it <= 6
 
 pub type Action =
   | edition(Design)
   | bundle(editions: EditionPicks)
   | fault(fault: Fault, from_end: Few, feeder: Pick)
+  | load(feeder: Pick, count: Handful)
   | step
   | steps(StepCount)
+  | run
 
 data Reader { bundle: Int, edition: Int, is_started: Bool = false, is_served: Bool = false }
 data Planned { reader: Int, feeder: Int, fault: Fault }
@@ -36,6 +39,7 @@ data Attempt { reader: Int, thickness: Int = 0, faults: List<Fault> = [] }
 type Model {
   row: List<Int>,  // each feeder's thickness
   hooks: List<Attempt?>,
+  left: Map<Int, Int> = Map(),    // for each feeder that has been loaded
   recipes: List<List<Int>> = [],  // each edition's feeders
   readers: List<Reader> = [],
   planned: List<Planned> = [],
@@ -43,8 +47,8 @@ type Model {
   log: Text = "",
 }
 
-// Loads a row of feeders and a first edition, takes the actions, and runs the job to its end.
-// After each action it looks at the chain and at every bundle.
+// Loads a row of feeders and a first edition, takes the actions, and runs the job to its end,
+// adding one section at each stop. After each action it looks at the chain and at every bundle.
 pub fn script(row: [Int], first: Design, actions: [Action]) -> List<Exchange> {
   var model = Model { row, hooks: List.filled(row.size, none) }
   feeders = List.filled_by(row.size, at => "f{at}:{row[at]}")
@@ -52,13 +56,19 @@ pub fn script(row: [Int], first: Design, actions: [Action]) -> List<Exchange> {
     accepted("feeders {feeders.join(" ")}"),
     model.add_edition(first),
   ]
-  for action in actions {
-    for exchange in [model.act(action)] + model.look() {
-      exchanges.push(Exchange { ..exchange, is_done: model.is_done() })
-    }
+  for action in actions { exchanges.append(model.act_and_look(action)) }
+  exchanges.append(model.act_and_look(:run))
+  while model.overdrawn_by_step().first() is some(feeder) {
+    exchanges.append(model.act_and_look(:load(feeder, 1)))
+    exchanges.append(model.act_and_look(:run))
   }
 
-  exchanges + [model.run()] + model.look()
+  exchanges
+}
+
+fn Model.act_and_look(edit self, action: Action) -> List<Exchange> {
+  exchanges = [@act(action)] + @look()
+  exchanges.map(exchange => Exchange { ..exchange, is_done: @is_done() })
 }
 
 fn accepted(command: Str) -> Exchange { Exchange { command, reply: "ok\n" } }
@@ -74,24 +84,42 @@ fn Model.act(edit self, action: Action) -> Exchange {
         fault,
       })
     }
-    :step => {
-      @step()
-      @report("step")
+    :load(pick, count) => {
+      @left.get_or_insert(pick % @row.size, 0) += count
+      accepted("load f{pick % @row.size} {count}")
     }
-    :steps(count) => {
-      for _ in 0..count { @step() }
-      @report("step {count}")
-    }
+    :step => @take_steps("step", 1)
+    :steps(count) => @take_steps("step {count}", count)
+    :run => @take_steps("run", @finished().steps - @steps)
   }
 }
 
-fn Model.run(edit self) -> Exchange {
-  while not @is_done() { @step() }
-  @report("run")
+fn Model.take_steps(edit self, command: Str, count: Int) -> Exchange {
+  for _ in 0..count {
+    short = @overdrawn_by_step().map(feeder => "f{feeder}")
+    if not short.is_empty() { return @report(command, "ok stopped {short.join(" ")}") }
+    @step()
+  }
+
+  @report(command, "ok")
 }
 
-fn Model.report(edit self, command: Str) -> Exchange {
-  Exchange { command, reply: replace(edit @log, "") + "ok\n" }
+// Returns the feeders whose hoppers a trial step takes below zero.
+fn Model.overdrawn_by_step(self) -> List<Int> {
+  var trial = copy self
+  trial.step()
+  trial.left.keys().filter(feeder => trial.left[feeder] < 0).sorted()
+}
+
+// A trial run to the end of the job, which takes no notice of empty hoppers.
+fn Model.finished(self) -> Model {
+  var trial = copy self
+  while not trial.is_done() { trial.step() }
+  trial
+}
+
+fn Model.report(edit self, command: Str, last_line: Str) -> Exchange {
+  Exchange { command, reply: replace(edit @log, "") + "{last_line}\n" }
 }
 
 fn Model.add_edition(edit self, design: Design) -> Exchange {
@@ -129,8 +157,7 @@ fn Model.add_fault(edit self, plan: Planned) -> Exchange {
   command = "{plan.fault.name.replace("_", "-")} r{plan.reader} f{plan.feeder}"
   var trial = copy self
   trial.planned.push(plan)
-  _ = trial.run()
-  if trial.planned.is_empty() {
+  if trial.finished().planned.is_empty() {
     @planned.push(plan)
     return accepted(command)
   }
@@ -230,6 +257,7 @@ fn Model.feed(edit self, take attempt: Attempt, feeder: Int) -> Attempt {
     }
   }
 
+  if @left.has(feeder) { @left[feeder] -= sections }
   attempt.thickness += sections * @row[feeder]
   attempt
 }

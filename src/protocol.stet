@@ -3,7 +3,7 @@ import ./book { Book, Fault }
 import ./bundle { Bundle }
 import ./line { Event, Order }
 import ./recipe { Feeder, Recipe, Thickness, Tolerance, max_thickness }
-import ./refusal { Refusal }
+import ./refusal { Kind, Refusal }
 
 const max_name_size = 32
 const max_steps = 1_000_000
@@ -15,6 +15,7 @@ table Verb    | word: Str     | arguments: Str {
   miss        | "miss"        | "ENTRY FEEDER"
   silent_miss | "silent-miss" | "ENTRY FEEDER"
   double      | "double"      | "ENTRY FEEDER"
+  load        | "load"        | "FEEDER COUNT"
   step        | "step"        | "[COUNT]"
   run         | "run"         | ""
   chain       | "chain"       | ""
@@ -28,12 +29,13 @@ pub type Command =
   | edition(Recipe)
   | bundle(name: Text, orders: List<Order>)
   | fault(fault: Fault, entry: Text, feeder: Text)
+  | load(feeder: Text, count: Size)
   | step(count: Int)
   | run
   | chain
   | status(bundle: Text)
 
-pub type Malformed = unknown_command | usage(Text) | bad_name | bad_number(max: Int)
+pub type Malformed = unknown_command | usage(Text) | bad_name | bad_number(min: Int, max: Int)
 
 pub fn parse_command(request: Str) -> Command fails Malformed {
   words = request.words().list()
@@ -53,8 +55,9 @@ pub fn parse_command(request: Str) -> Command fails Malformed {
     (:miss, [entry, feeder]) => :fault(:miss, parse_name(entry), parse_name(feeder))
     (:silent_miss, [entry, feeder]) => :fault(:silent_miss, parse_name(entry), parse_name(feeder))
     (:double, [entry, feeder]) => :fault(:double, parse_name(entry), parse_name(feeder))
+    (:load, [feeder, count]) => :load(parse_name(feeder), parse_sections(count))
     (:step, []) => :step(1)
-    (:step, [count]) => :step(parse_number(count, max_steps))
+    (:step, [count]) => :step(parse_number(count, 1, max_steps))
     (:run, []) => :run
     (:chain, []) => :chain
     (:status, [bundle]) => :status(parse_name(bundle))
@@ -79,11 +82,13 @@ fn parse_name(word: Str) -> Text {
   word
 }
 
-fn parse_thickness(word: Str) -> Thickness { parse_number(word, max_thickness) }
+fn parse_thickness(word: Str) -> Thickness { parse_number(word, 1, max_thickness) }
 
-fn parse_number(word: Str, limit: Int) -> Int {
-  if word.parse_digits(10) is some(number) and 1 <= number <= limit { return number }
-  fail Malformed.bad_number(limit)
+fn parse_sections(word: Str) -> Size { parse_number(word, 0, Kind.section.quota) }
+
+fn parse_number(word: Str, low: Int, high: Int) -> Int {
+  if word.parse_digits(10) is some(number) and low <= number <= high { return number }
+  fail Malformed.bad_number(low, high)
 }
 
 pub fn event_line(step: Int, event: Event) -> Text {
@@ -100,6 +105,8 @@ pub fn event_line(step: Int, event: Event) -> Text {
 
   "{step} {description}\n"
 }
+
+pub fn stopped_reply(short_feeders: [Text]) -> Text { "ok stopped {short_feeders.join(" ")}\n" }
 
 // Lists each book with the feeder that it has just passed, and its thickness so far.
 pub fn chain_reply(chain: [Book], feeders: [Feeder]) -> Text {
@@ -119,7 +126,7 @@ pub fn malformed_reply(malformed: Malformed) -> Text {
     :unknown_command => "error unknown-command\n"
     :usage(usage) => "error usage {usage}\n"
     :bad_name => "error bad-name use 1 to {max_name_size} of A-Z a-z 0-9 - _ .\n"
-    :bad_number(limit) => "error bad-number use 1 to {limit}\n"
+    :bad_number(low, high) => "error bad-number use {low} to {high}\n"
   }
 }
 

@@ -5,7 +5,7 @@ import ./refusal { Refusal, check_distinct }
 pub const max_thickness = 1_000_000
 pub type Thickness = Int where 1 <= it <= max_thickness
 
-// A feeder holds a pile of one folded section.
+// A feeder drops one kind of folded section.
 pub data Feeder { name: Text, thickness: Thickness }
 
 // Both ends are included.
@@ -72,6 +72,10 @@ pub fn Edition.new(recipe: Recipe, feeders: [Feeder]) -> Edition fails Refusal {
   }
 
   Edition { sections, tolerance: recipe.tolerance }
+}
+
+pub fn Edition.draws_on(self, feeder: Int) -> Bool {
+  @sections.get(feeder) is some(section) and section != 0
 }
 
 // Returns a feeder's position in the row.

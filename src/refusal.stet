@@ -7,6 +7,7 @@ pub table Kind | quota: Int {
   bundle       | 100_000
   entry        | 100_000
   fault        | 100_000
+  section      | 1_000_000  // in each hopper
 }
 
 pub type Refusal =

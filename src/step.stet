@@ -23,7 +23,34 @@ pub fn Line.step(edit self) -> List<Event> {
   var events = @finish_leading_book()
   is_remake = events.first() is :ejected(_, _, _, _)
   @move_chain(is_remake, edit events)
+  @draw_from_hoppers()
   events
+}
+
+// Returns the feeders whose hoppers can't supply the next step, which then mustn't be taken.
+pub fn Line.short_feeders(self) -> List<Text> {
+  var names = List<Text>()
+  if @starting_book() is some(book) and @is_short_for(book) { names.push(@feeders[0].name) }
+  for book in reverse @chain {
+    if not book.is_gathered() and @is_short_for(book) {
+      names.push(@feeders[book.next_feeder()].name)
+    }
+  }
+
+  names
+}
+
+// The empty book that the next step would put on the chain.
+fn Line.starting_book(self) -> Book? {
+  if @chain.first() is some(book) and book.is_gathered() and book.finish() is :ejected(_) {
+    return Book(book.entry)
+  }
+
+  Book(try @waiting.first())
+}
+
+fn Line.is_short_for(self, book: Book) -> Bool {
+  @hoppers[book.next_feeder()].left is some(left) and left < @faults.next_drop(book)
 }
 
 // Nothing happens in the steps of an idle line, so they only have to be counted.
@@ -276,5 +303,13 @@ fn feed_books(
       bundle = bundles[book.entry.place.bundle]
       events.push(:missed(book.entry.name, bundle.name, feeders[feeder].name))
     }
+  }
+}
+
+// Takes what each book has just been given out of its feeder's hopper.
+fn Line.draw_from_hoppers(edit self) {
+  for book in reverse @chain {
+    feeder = book.next_feeder() - 1
+    @hoppers[feeder].draw(book.sections_from(feeder))
   }
 }

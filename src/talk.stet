@@ -89,8 +89,15 @@ fn run_command(edit connection: listener.Connection, edit line: Line, command: C
     :edition(recipe) => line.add_edition(recipe)
     :bundle(name, orders) => line.add_bundle(name, orders)
     :fault(fault, entry, feeder) => line.add_fault(fault, entry, feeder)
-    :step(count) => take_steps(edit connection, edit line, count)
-    :run => while not line.is_idle() { step(edit connection, edit line) }
+    :load(feeder, count) => line.load(feeder, count)
+    :step(count) => if take_steps(edit connection, edit line, count) is :stopped(feeders) {
+      return send(edit connection, protocol.stopped_reply(feeders))
+    }
+    :run => while not line.is_idle() {
+      if step(edit connection, edit line) is :stopped(feeders) {
+        return send(edit connection, protocol.stopped_reply(feeders))
+      }
+    }
     :chain => return send(edit connection, protocol.chain_reply(line.chain, line.feeders))
     :status(bundle) => return send(edit connection, protocol.status_reply(line.bundle(bundle)))
   }
@@ -98,15 +105,26 @@ fn run_command(edit connection: listener.Connection, edit line: Line, command: C
   send(edit connection, "ok\n")
 }
 
-fn take_steps(edit connection: listener.Connection, edit line: Line, count: Int) {
+type Progress = moved | stopped(short_feeders: List<Text>)
+
+fn take_steps(edit connection: listener.Connection, edit line: Line, count: Int) -> Progress {
   for taken in 0..count {
-    if line.is_idle() { return line.skip_steps(count - taken) }
-    step(edit connection, edit line)
+    if line.is_idle() {
+      line.skip_steps(count - taken)
+      break
+    }
+
+    if step(edit connection, edit line) is :stopped(feeders) { return :stopped(feeders) }
   }
+
+  :moved
 }
 
-fn step(edit connection: listener.Connection, edit line: Line) {
+fn step(edit connection: listener.Connection, edit line: Line) -> Progress {
   proved require not line.is_idle()
+
+  short_feeders = line.short_feeders()
+  if not short_feeders.is_empty() { return :stopped(short_feeders) }
 
   for event in line.step() {
     send(edit connection, protocol.event_line(line.steps, event))
@@ -114,6 +132,7 @@ fn step(edit connection: listener.Connection, edit line: Line) {
 
   // A long run mustn't hold up other connections, or a shutdown.
   if not tasks.yield_now() { fail listener.EndReason.aborted }
+  :moved
 }
 
 // A client may send a whole job before it reads, so a plain `send` could leave both sides waiting.
