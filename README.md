@@ -50,6 +50,7 @@ You can send up to 24 MiB of commands before you read their replies, which is en
 | `silent-miss ENTRY FEEDER` | The same, but the sensor doesn't notice. |
 | `double ENTRY FEEDER` | The feeder drops two sections, and the sensor doesn't notice. |
 | `load FEEDER COUNT` | Puts 0 to 1000000 sections into the feeder's hopper. A hopper is unlimited until its first load, which leaves it holding just COUNT. |
+| `warn FEEDER LEVEL` | Sets the hopper's warning level, 0 to 1000000, in place of any earlier one. At first there's none. |
 | `step [COUNT]` | Moves the chain on by one feeder, or by up to 1000000. |
 | `run` | Moves the chain until every bundle has closed. |
 | `chain` | Replies `ok ENTRY:FEEDER:THICKNESS...`, with each copy on the chain, the feeder that it has just passed and its thickness so far. |
@@ -69,6 +70,7 @@ A step happens only if every hopper holds all that the step would take from it: 
 | `restarted ENTRY BUNDLE` | Its replacement went onto the chain, ahead of the entries that are waiting. |
 | `stitched ENTRY BUNDLE THICKNESS` | A good copy went to its bundle. |
 | `closed BUNDLE ENTRY...` | The bundle is complete. These are its copies, in the order of its list. |
+| `low FEEDER LEFT` | The step took the hopper from above its warning level to that level or below. These come last in a step, in the order of the feeders. |
 
 | Error | Why |
 |-|-|

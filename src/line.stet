@@ -18,6 +18,7 @@ pub type Event =
   | restarted(entry: Text, bundle: Text)
   | stitched(entry: Text, bundle: Text, thickness: Int)
   | closed(Delivery)
+  | low(feeder: Text, left: Size)
 
 pub type Line {
   pub readonly feeders: List<Feeder> = [],  // in the order that the chain passes them
@@ -233,6 +234,10 @@ fn Line.is_still_to_come(self, feed: Feed) -> Bool {
 
 pub fn Line.load(edit self, feeder_name: Str, count: Size) {
   @hoppers[find_feeder(@feeders, feeder_name)].load(count)
+}
+
+pub fn Line.warn_at(edit self, feeder_name: Str, level: Size) {
+  @hoppers[find_feeder(@feeders, feeder_name)].warn_at(level)
 }
 
 pub fn Line.bundle(self, name: Str) -> read Bundle {

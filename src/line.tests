@@ -11,6 +11,7 @@ fn Line.answer(edit self, command: Command) -> Text {
     :bundle(name, orders) => @add_bundle(name, orders)
     :fault(fault, entry, feeder) => @add_fault(fault, entry, feeder)
     :load(feeder, count) => @load(feeder, count)
+    :warn(feeder, level) => @warn_at(feeder, level)
     :step(count) => for _ in 0..count {
       if @stopped_reply() is some(stop) { return events + stop }
       if @is_idle() { @skip_steps(1) } else { events.add(@step_lines()) }
@@ -87,6 +88,7 @@ test "it does so in a long job, on up to 64 feeders" {
     1..=4 => :bundle(List.filled_by(1 + rng.below(3), _ => rng.below(64)))
     5..=9 => :fault(Fault.all[rng.below(3)], rng.below(3), rng.below(64))
     10..=12 if has_hoppers => :load(21 * rng.below(4), rng.below(7))
+    13 if has_hoppers => :warn(21 * rng.below(4), rng.below(7))
     else => :step
   })
 

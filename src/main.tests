@@ -597,3 +597,22 @@ test "a double that waits for the remake takes two sections only then" with scen
     ask("run", "3 ejected x k 200 thin / 3 restarted x k / ok stopped b")
   })
 }
+
+test "only a step that takes a hopper down to its level or past it warns" with scenarios {
+  with_server(() => {
+    ask("feeders a:100")
+    ask("edition e 100 100 a")
+    ask("bundle k v:e w:e x:e y:e z:e")
+    ask("warn a 1000000")
+    ask("step", "1 started v k / ok")
+    ask("load a 5")
+    ask("step", "2 stitched v k 100 / 2 started w k / ok")
+    ask("warn a 4")
+    ask("step", "3 stitched w k 100 / 3 started x k / ok")
+    ask("warn a 2")
+    ask("step", "4 stitched x k 100 / 4 started y k / 4 low a 2 / ok")
+    ask("load a 1")
+    ask("double z a")
+    ask("step", "5 stitched y k 100 / 5 started z k / 5 low a 1 / ok")
+  })
+}

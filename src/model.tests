@@ -28,6 +28,7 @@ pub type Action =
   | bundle(editions: EditionPicks)
   | fault(fault: Fault, from_end: Few, feeder: Pick)
   | load(feeder: Pick, count: Handful)
+  | warn(feeder: Pick, level: Handful)
   | step
   | steps(StepCount)
   | run
@@ -39,7 +40,8 @@ data Attempt { reader: Int, thickness: Int = 0, faults: List<Fault> = [] }
 type Model {
   row: List<Int>,  // each feeder's thickness
   hooks: List<Attempt?>,
-  left: Map<Int, Int> = Map(),    // for each feeder that has been loaded
+  left: Map<Int, Int> = Map(),  // for each feeder that has been loaded
+  levels: Map<Int, Int> = Map(),
   recipes: List<List<Int>> = [],  // each edition's feeders
   readers: List<Reader> = [],
   planned: List<Planned> = [],
@@ -87,6 +89,10 @@ fn Model.act(edit self, action: Action) -> Exchange {
     :load(pick, count) => {
       @left.get_or_insert(pick % @row.size, 0) += count
       accepted("load f{pick % @row.size} {count}")
+    }
+    :warn(pick, level) => {
+      @levels[pick % @row.size] = level
+      accepted("warn f{pick % @row.size} {level}")
     }
     :step => @take_steps("step", 1)
     :steps(count) => @take_steps("step {count}", count)
@@ -210,9 +216,18 @@ fn Model.step(edit self) {
     @note("started {@label(next)}")
   }
 
+  above_level = @left.keys().filter(feeder => not @is_low(feeder)).sorted()
   for feeder in reverse 0..@row.size {
     if @hooks[feeder] is some(attempt) { @hooks[feeder] = @feed(attempt, feeder) }
   }
+
+  for feeder in above_level {
+    if @is_low(feeder) { @note("low f{feeder} {@left[feeder]}") }
+  }
+}
+
+fn Model.is_low(self, feeder: Int) -> Bool {
+  @levels.get(feeder) is some(level) and @left[feeder] <= level
 }
 
 fn Model.inspect(edit self, attempt: Attempt) {

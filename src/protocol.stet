@@ -16,6 +16,7 @@ table Verb    | word: Str     | arguments: Str {
   silent_miss | "silent-miss" | "ENTRY FEEDER"
   double      | "double"      | "ENTRY FEEDER"
   load        | "load"        | "FEEDER COUNT"
+  warn        | "warn"        | "FEEDER LEVEL"
   step        | "step"        | "[COUNT]"
   run         | "run"         | ""
   chain       | "chain"       | ""
@@ -30,6 +31,7 @@ pub type Command =
   | bundle(name: Text, orders: List<Order>)
   | fault(fault: Fault, entry: Text, feeder: Text)
   | load(feeder: Text, count: Size)
+  | warn(feeder: Text, level: Size)
   | step(count: Int)
   | run
   | chain
@@ -56,6 +58,7 @@ pub fn parse_command(request: Str) -> Command fails Malformed {
     (:silent_miss, [entry, feeder]) => :fault(:silent_miss, parse_name(entry), parse_name(feeder))
     (:double, [entry, feeder]) => :fault(:double, parse_name(entry), parse_name(feeder))
     (:load, [feeder, count]) => :load(parse_name(feeder), parse_sections(count))
+    (:warn, [feeder, level]) => :warn(parse_name(feeder), parse_sections(level))
     (:step, []) => :step(1)
     (:step, [count]) => :step(parse_number(count, 1, max_steps))
     (:run, []) => :run
@@ -101,6 +104,7 @@ pub fn event_line(step: Int, event: Event) -> Text {
     :closed(delivery) => {
       "closed {delivery.name} {delivery.magazines.map(magazine => magazine.entry.name).join(" ")}"
     }
+    :low(feeder, left) => "low {feeder} {left}"
   }
 
   "{step} {description}\n"

@@ -23,7 +23,7 @@ pub fn Line.step(edit self) -> List<Event> {
   var events = @finish_leading_book()
   is_remake = events.first() is :ejected(_, _, _, _)
   @move_chain(is_remake, edit events)
-  @draw_from_hoppers()
+  @draw_from_hoppers(edit events)
   events
 }
 
@@ -307,9 +307,11 @@ fn feed_books(
 }
 
 // Takes what each book has just been given out of its feeder's hopper.
-fn Line.draw_from_hoppers(edit self) {
+fn Line.draw_from_hoppers(edit self, edit events: List<Event>) {
   for book in reverse @chain {
     feeder = book.next_feeder() - 1
-    @hoppers[feeder].draw(book.sections_from(feeder))
+    if @hoppers[feeder].draw(book.sections_from(feeder)) is some(left) {
+      events.push(:low(@feeders[feeder].name, left))
+    }
   }
 }

@@ -90,6 +90,7 @@ fn run_command(edit connection: listener.Connection, edit line: Line, command: C
     :bundle(name, orders) => line.add_bundle(name, orders)
     :fault(fault, entry, feeder) => line.add_fault(fault, entry, feeder)
     :load(feeder, count) => line.load(feeder, count)
+    :warn(feeder, level) => line.warn_at(feeder, level)
     :step(count) => if take_steps(edit connection, edit line, count) is :stopped(feeders) {
       return send(edit connection, protocol.stopped_reply(feeders))
     }
