@@ -55,6 +55,9 @@ You can send up to 24 MiB of commands before you read their replies, which is en
 | `run` | Moves the chain until every bundle has closed. |
 | `chain` | Replies `ok ENTRY:FEEDER:THICKNESS...`, with each copy on the chain, the feeder that it has just passed and its thickness so far. |
 | `status BUNDLE` | Replies `ok closed`, or `ok open ENTRY...` with the entries that it still needs. |
+| `hopper FEEDER` | Replies `ok left:N chain:N stitched:N wasted:N needed:N`, in that feeder's sections. |
+
+In the reply to `hopper`, `left` is what the hopper holds, or `unlimited`. `chain`, `stitched` and `wasted` are the sections in copies that are on the chain, were stitched and were ejected, from the start of the job. `needed` is how many more the feeder would drop before every bundle has closed, if no more faults happened. So it leaves out pending faults, but includes the remake of a copy that's already spoiled, detected or not.
 
 One copy never gets both a `double` and a `silent-miss`. Whichever it comes to second waits for the remake.
 

@@ -67,6 +67,11 @@ fn Book.awaits(self, feeder: Int) -> Bool {
   feeder >= @next_feeder() and @entry.edition.draws_on(feeder) and not @has_detected_miss
 }
 
+// How many more sections a feeder has to drop for the book and any remake, if no fault happens.
+pub fn Book.sections_needed(self, feeder: Int) -> Int {
+  Int(@awaits(feeder)) + Int(@is_spoiled() and @entry.edition.draws_on(feeder))
+}
+
 // A fault doesn't happen if the next feeder has nothing to add, or if it could cancel out an
 // earlier fault at the gauge.
 fn Book.would_suffer(self, fault: Fault?) -> Bool {

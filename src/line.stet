@@ -7,6 +7,7 @@ import ./faults { Feed, PendingFaults }
 import ./hopper { Hopper }
 import ./recipe { Edition, Feeder, Recipe, find_feeder }
 import ./refusal { Kind, Refusal, check_distinct, check_quota }
+import ./tally { Tally, add_orders, add_stitched, add_wasted }
 
 // An entry on a bundle's list, as a caller describes it.
 pub data Order { name: Text, edition: Text }
@@ -20,9 +21,13 @@ pub type Event =
   | closed(Delivery)
   | low(feeder: Text, left: Size)
 
+// Where one feeder's sections are, and how many more the job needs if no more faults happen.
+pub data SectionCounts { left: Size?, chain: Int, stitched: Int, wasted: Int, needed: Int }
+
 pub type Line {
   pub readonly feeders: List<Feeder> = [],  // in the order that the chain passes them
   hoppers: List<Hopper> = [],               // one for each feeder
+  tallies: List<Tally> = [],                // one for each feeder
   editions: Map<Text, Frozen<Edition>> = Map(),
   bundles: List<Bundle> = [],
   bundle_numbers: Map<Text, Size> = Map(),
@@ -100,7 +105,8 @@ pub fn Line.empty() -> Line { Line {} }
 pub fn Line.new(take feeders: List<Feeder>) -> Line {
   check_quota(:feeder, feeders.size)
   check_distinct(:feeder, feeders.map(feeder => feeder.name))
-  Line { hoppers: List.filled(feeders.size, Hopper()), feeders }
+  size = feeders.size
+  Line { feeders, hoppers: List.filled(size, Hopper()), tallies: List.filled(size, Tally {}) }
 }
 
 // A job begins with its feeders, and is still there after every bundle has closed.
@@ -154,6 +160,7 @@ pub fn Line.add_bundle(edit self, name: Str, orders: [Order]) {
     @waiting.push_back(entry)
   }
 
+  add_orders(edit @tallies, entries)
   @bundle_numbers[name] = @bundles.size
   @bundles.push(Bundle(name, entries))
 }
@@ -238,6 +245,19 @@ pub fn Line.load(edit self, feeder_name: Str, count: Size) {
 
 pub fn Line.warn_at(edit self, feeder_name: Str, level: Size) {
   @hoppers[find_feeder(@feeders, feeder_name)].warn_at(level)
+}
+
+pub fn Line.section_counts(self, feeder_name: Str) -> SectionCounts {
+  feeder = find_feeder(@feeders, feeder_name)
+  Tally { ordered, stitched, wasted } = @tallies[feeder]
+  waiting = ordered - stitched - @chain.count(book => book.entry.edition.draws_on(feeder))
+  SectionCounts {
+    left: @hoppers[feeder].left,
+    chain: @chain.sum(book => book.sections_from(feeder)),
+    stitched,
+    wasted,
+    needed: waiting + @chain.sum(book => book.sections_needed(feeder)),
+  }
 }
 
 pub fn Line.bundle(self, name: Str) -> read Bundle {

@@ -22,6 +22,7 @@ fn Line.answer(edit self, command: Command) -> Text {
     }
     :chain => return protocol.chain_reply(@chain, @feeders)
     :status(name) => return protocol.status_reply(@bundle(name))
+    :hopper(feeder) => return protocol.hopper_reply(@section_counts(feeder))
   }
 
   events + "ok\n"

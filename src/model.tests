@@ -35,7 +35,9 @@ pub type Action =
 
 data Reader { bundle: Int, edition: Int, is_started: Bool = false, is_served: Bool = false }
 data Planned { reader: Int, feeder: Int, fault: Fault }
-data Attempt { reader: Int, thickness: Int = 0, faults: List<Fault> = [] }
+
+// A section is known by its feeder's number.
+data Attempt { reader: Int, thickness: Int = 0, sections: List<Int> = [], faults: List<Fault> = [] }
 
 type Model {
   row: List<Int>,  // each feeder's thickness
@@ -45,12 +47,14 @@ type Model {
   recipes: List<List<Int>> = [],  // each edition's feeders
   readers: List<Reader> = [],
   planned: List<Planned> = [],
+  stitched: List<Int> = [],
+  wasted: List<Int> = [],
   steps: Int = 0,
   log: Text = "",
 }
 
 // Loads a row of feeders and a first edition, takes the actions, and runs the job to its end,
-// adding one section at each stop. After each action it looks at the chain and at every bundle.
+// adding one section at each stop. After each action it looks at the chain, bundles and hoppers.
 pub fn script(row: [Int], first: Design, actions: [Action]) -> List<Exchange> {
   var model = Model { row, hooks: List.filled(row.size, none) }
   feeders = List.filled_by(row.size, at => "f{at}:{row[at]}")
@@ -196,8 +200,27 @@ fn Model.look(self) -> List<Exchange> {
     reply: if names.is_empty() { "ok closed\n" } else { "ok open{names}\n" },
   })
 
-  [Exchange { command: "chain", reply: "{chain}\n" }] + statuses
+  [Exchange { command: "chain", reply: "{chain}\n" }] + statuses + @look_at_hoppers()
 }
+
+fn Model.look_at_hoppers(self) -> List<Exchange> {
+  at_end = Model { ..self, planned: [] }.finished()
+  on_chain = @hooks.filter_map(hook => hook).flat_map(attempt => attempt.sections)
+  List.filled_by(@row.size, feeder => {
+    left = if @left.get(feeder) is some(count) { "{count}" } else { "unlimited" }
+    chain = count_of(feeder, on_chain)
+    stitched = count_of(feeder, @stitched)
+    wasted = count_of(feeder, @wasted)
+    total = count_of(feeder, at_end.stitched) + count_of(feeder, at_end.wasted)
+    needed = total - chain - stitched - wasted
+    Exchange {
+      command: "hopper f{feeder}",
+      reply: "ok left:{left} chain:{chain} stitched:{stitched} wasted:{wasted} needed:{needed}\n",
+    }
+  })
+}
+
+fn count_of(feeder: Int, sections: [Int]) -> Int { sections.count(section => section == feeder) }
 
 fn Model.is_done(self) -> Bool { @readers.all(reader => reader.is_served) }
 
@@ -231,7 +254,7 @@ fn Model.is_low(self, feeder: Int) -> Bool {
 }
 
 fn Model.inspect(edit self, attempt: Attempt) {
-  Attempt { reader, thickness, faults } = attempt
+  Attempt { reader, thickness, sections, faults } = attempt
   if faults.last() is some(fault) {
     reason = match fault {
       :miss => "incomplete"
@@ -241,11 +264,13 @@ fn Model.inspect(edit self, attempt: Attempt) {
 
     @note("ejected {@label(reader)} {thickness} {reason}")
     @note("restarted {@label(reader)}")
+    @wasted.extend(sections)
     @hooks[0] = Attempt { reader }
     return
   }
 
   @note("stitched {@label(reader)} {thickness}")
+  @stitched.extend(sections)
   @readers[reader].is_served = true
   bundle = @readers[reader].bundle
   members = List.filled_by(@readers.size, i => i).filter(i => @readers[i].bundle == bundle)
@@ -273,6 +298,7 @@ fn Model.feed(edit self, take attempt: Attempt, feeder: Int) -> Attempt {
   }
 
   if @left.has(feeder) { @left[feeder] -= sections }
+  attempt.sections.grow_by(sections, feeder)
   attempt.thickness += sections * @row[feeder]
   attempt
 }

@@ -1,7 +1,7 @@
 // The text of commands and replies.
 import ./book { Book, Fault }
 import ./bundle { Bundle }
-import ./line { Event, Order }
+import ./line { Event, Order, SectionCounts }
 import ./recipe { Feeder, Recipe, Thickness, Tolerance, max_thickness }
 import ./refusal { Kind, Refusal }
 
@@ -21,6 +21,7 @@ table Verb    | word: Str     | arguments: Str {
   run         | "run"         | ""
   chain       | "chain"       | ""
   status      | "status"      | "BUNDLE"
+  hopper      | "hopper"      | "FEEDER"
 }
 
 fn Verb.misused(self) -> Malformed { :usage("{@word} {@arguments}".trim_end()) }
@@ -36,6 +37,7 @@ pub type Command =
   | run
   | chain
   | status(bundle: Text)
+  | hopper(feeder: Text)
 
 pub type Malformed = unknown_command | usage(Text) | bad_name | bad_number(min: Int, max: Int)
 
@@ -64,6 +66,7 @@ pub fn parse_command(request: Str) -> Command fails Malformed {
     (:run, []) => :run
     (:chain, []) => :chain
     (:status, [bundle]) => :status(parse_name(bundle))
+    (:hopper, [feeder]) => :hopper(parse_name(feeder))
     else => fail verb.misused()
   }
 }
@@ -123,6 +126,12 @@ pub fn chain_reply(chain: [Book], feeders: [Feeder]) -> Text {
 
 pub fn status_reply(bundle: Bundle) -> Text {
   if bundle.is_closed() { "ok closed\n" } else { "ok open {bundle.awaited_names().join(" ")}\n" }
+}
+
+pub fn hopper_reply(counts: SectionCounts) -> Text {
+  SectionCounts { left, chain, stitched, wasted, needed } = counts
+  held = if left is some(count) { "{count}" } else { "unlimited" }
+  "ok left:{held} chain:{chain} stitched:{stitched} wasted:{wasted} needed:{needed}\n"
 }
 
 pub fn malformed_reply(malformed: Malformed) -> Text {

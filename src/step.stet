@@ -226,11 +226,13 @@ fn Line.finish_leading_book(edit self) -> List<Event> {
     :ejected(defect) => {
       // At most one book leaves in a step, and one can start, so a remake never has to wait.
       @waiting.push_front(entry)
+      add_wasted(edit @tallies, book)
       [:ejected(entry.name, bundle.name, book.thickness(), defect)]
     }
     :stitched(magazine) => {
       var events: List<Event> = [:stitched(entry.name, bundle.name, book.thickness())]
       bundle.stack(magazine)
+      add_stitched(edit @tallies, book)
       if bundle.delivery() is some(delivery) { events.push(:closed(delivery)) }
       events
     }

@@ -101,6 +101,9 @@ fn run_command(edit connection: listener.Connection, edit line: Line, command: C
     }
     :chain => return send(edit connection, protocol.chain_reply(line.chain, line.feeders))
     :status(bundle) => return send(edit connection, protocol.status_reply(line.bundle(bundle)))
+    :hopper(feeder) => {
+      return send(edit connection, protocol.hopper_reply(line.section_counts(feeder)))
+    }
   }
 
   send(edit connection, "ok\n")

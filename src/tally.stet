@@ -1,0 +1,22 @@
+// Running totals of each feeder's sections, so that counting them never has to go through the job.
+import ./book { Book, Entry }
+
+pub data Tally {
+  ordered: Int = 0,  // one for each entry whose edition draws on the feeder
+  stitched: Int = 0,
+  wasted: Int = 0,
+}
+
+pub fn add_orders(edit tallies: [Tally], entries: [Entry]) {
+  for feeder, edit tally in tallies {
+    tally.ordered += entries.count(entry => entry.edition.draws_on(feeder))
+  }
+}
+
+pub fn add_stitched(edit tallies: [Tally], book: Book) {
+  for feeder, edit tally in tallies { tally.stitched += book.sections_from(feeder) }
+}
+
+pub fn add_wasted(edit tallies: [Tally], book: Book) {
+  for feeder, edit tally in tallies { tally.wasted += book.sections_from(feeder) }
+}
