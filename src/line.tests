@@ -110,3 +110,62 @@ test "any three faults on one copy all happen, and it's still delivered" {
     expect follow(script).bundle("b0").is_closed()
   }
 }
+
+// The commands of one of the model's jobs, which leave every hopper unlimited and look at none.
+fn without_hoppers(row: Row, first: Design, actions: [Action]) -> List<Command> {
+  script = model.script(row.map(section => Int(section)), first, actions)
+  commands = script.map(exchange => protocol.parse_command(exchange.command))
+  commands.filter(command => command is not :load(_, _) | :warn(_, _) | :hopper(_))
+}
+
+// Answers a command, adds a section at each stop and carries on, and leaves out the warnings.
+fn Line.answer_with_refills(edit self, command: Command) -> Text {
+  first_step = @steps
+  var reply = @answer(command)
+  while reply.cut_text("ok stopped ") is (events, some(names)) {
+    for name in names.words() { @load(name, 1) }
+    rest: Command = if command is :step(count) { :step(first_step + count - @steps) } else { :run }
+    reply = events + @answer(rest)
+  }
+
+  reply.lines().filter(line => not line.contains(" low ")).join("\n") + "\n"
+}
+
+test "a job that's refilled at every stop gets the replies of one with unlimited hoppers" (
+  row: Row,
+  first: Design,
+  actions: List<Action>,
+) {
+  var unlimited = Line.empty(), starved = Line.empty()
+  for command in without_hoppers(row, first, actions) {
+    expected = unlimited.answer(command) catch refusal { protocol.refusal_reply(refusal) }
+    reply = starved.answer_with_refills(command) catch refusal { protocol.refusal_reply(refusal) }
+    expect reply == expected
+    if command is :feeders(feeders) {
+      for feeder in feeders {
+        starved.load(feeder.name, 0)
+        starved.warn_at(feeder.name, 0)
+      }
+    }
+  }
+}
+
+test "whenever no fault is pending, just what's needed finishes the job with nothing left" (
+  row: Row,
+  first: Design,
+  actions: List<Action>,
+) {
+  var line = Line.empty()
+  for command in without_hoppers(row, first, actions) {
+    _ = line.answer(command) catch refusal { protocol.refusal_reply(refusal) }
+    if line.faults.count > 0 { continue }
+
+    var trial = copy line
+    for feeder in line.feeders {
+      trial.load(feeder.name, line.section_counts(feeder.name).needed)
+    }
+
+    _ = trial.answer(:run)
+    expect trial.is_idle() and trial.hoppers.all(hopper => hopper.left == 0)
+  }
+}
