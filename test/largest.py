@@ -5,8 +5,9 @@ import concurrent.futures
 import os
 import socket
 import subprocess
+import time
 
-FEEDERS, EDITIONS, ENTRIES, FAULTS = 64, 1_000, 100_000, 100_000
+FEEDERS, EDITIONS, ENTRIES, FAULTS, SECTIONS = 64, 1_000, 100_000, 100_000, 1_000_000
 MAX_LINE, MAX_SENT_AHEAD = 64 << 10, 24 << 20
 PORT = int(os.environ["PORT"])
 
@@ -59,13 +60,18 @@ def ready_client():
     return client
 
 
-def every_quota_at_once():
+def client_with_largest_job(entries, bundles):
     client = ready_client()
-    entries, bundles = longest_names("r", ENTRIES), longest_names("b", ENTRIES)
     kinds = ["miss", "silent-miss", "double"]
     lists = [f"bundle {bundles[i]} {entries[i]}:{editions[i % EDITIONS]}" for i in range(ENTRIES)]
     faults = [f"{kinds[i % 3]} {entries[i]} {feeders[i % FEEDERS]}" for i in range(FAULTS)]
     client.load(lists + faults)
+    return client
+
+
+def every_quota_at_once():
+    entries, bundles = longest_names("r", ENTRIES), longest_names("b", ENTRIES)
+    client = client_with_largest_job(entries, bundles)
     assert client.ask(f"edition more 100 100 {feeders[0]}") == f"error quota edition {EDITIONS}"
     assert client.ask(f"bundle more more:{editions[0]}") == f"error quota bundle {ENTRIES}"
     assert client.ask(f"miss {entries[0]} {feeders[0]}") == f"error quota fault {FAULTS}"
@@ -78,6 +84,27 @@ def every_quota_at_once():
     assert counts["stitched"] == counts["closed"] == ENTRIES and counts["ejected"] == FAULTS
     assert closed == {bundle: [entry] for bundle, entry in zip(bundles, entries)}
     assert client.ask("step 1000000") == "ok"
+
+
+def counts_after_every_step():
+    """Going through the job's entries for each of these would take minutes."""
+    client = client_with_largest_job(longest_names("r", ENTRIES), longest_names("b", ENTRIES))
+    client.load([f"load {feeder} {SECTIONS}" for feeder in feeders])
+    client.load([f"warn {feeder} {SECTIONS - ENTRIES}" for feeder in feeders])
+    deadline = time.monotonic() + 60
+    warnings, is_done = 0, False
+    while not is_done:
+        client.send(f"step\nhopper {feeder}" for feeder in feeders)
+        latest = []
+        for _ in feeders:
+            warnings += client.read_events()[0]["low"]
+            words = client.replies.readline().split()[1:]
+            left, chain, stitched, wasted, needed = (int(word.split(":")[1]) for word in words)
+            assert left + chain + stitched + wasted == SECTIONS
+            latest.append((chain, stitched, needed))
+        is_done = latest == [(0, ENTRIES, 0)] * FEEDERS
+        assert time.monotonic() < deadline
+    assert warnings == FEEDERS
 
 
 def largest_bundles():
@@ -137,6 +164,7 @@ def main():
         assert server.stdout.readline().startswith(b"listening on")
         jobs = [
             every_quota_at_once,
+            counts_after_every_step,
             largest_bundles,
             every_fault_on_one_copy,
             many_empty_steps,
