@@ -23,8 +23,15 @@ pub fn Line.step(edit self) -> List<Event> {
   var events = @finish_leading_book()
   is_remake = events.first() is :ejected(_, _, _, _)
   @move_chain(is_remake, edit events)
-  @draw_from_hoppers(edit events)
-  events
+  warnings = draw_from_hoppers(edit @hoppers, @chain, @feeders)
+  prove @are_closures_reported(events, old @bundles)
+  prove warnings.count(event => is_verdict(event)) == 0
+  prove warnings.count(event => is_start(event)) == 0
+  prove every bundle in @bundles {
+    warnings.count(event => event is :closed(delivery) and delivery.name == bundle.name) == 0
+  }
+
+  events + warnings
 }
 
 // Returns the feeders whose hoppers can't supply the next step, which then mustn't be taken.
@@ -308,12 +315,17 @@ fn feed_books(
   }
 }
 
-// Takes what each book has just been given out of its feeder's hopper.
-fn Line.draw_from_hoppers(edit self, edit events: List<Event>) {
-  for book in reverse @chain {
+// Takes what each book has just been given out of its feeder's hopper, and returns the warnings.
+fn draw_from_hoppers(edit hoppers: [Hopper], chain: [Book], feeders: [Feeder]) -> List<Event> {
+  claim every event in result { event is :low(_, _) }
+
+  var warnings = List<Event>()
+  for book in reverse chain {
     feeder = book.next_feeder() - 1
-    if @hoppers[feeder].draw(book.sections_from(feeder)) is some(left) {
-      events.push(:low(@feeders[feeder].name, left))
+    if hoppers[feeder].draw(book.sections_from(feeder)) is some(left) {
+      warnings.push(:low(feeders[feeder].name, left))
     }
   }
+
+  warnings
 }
