@@ -18,6 +18,10 @@ pub type Book {
   hidden_fault: Fault? = none,  // The simulation knows this, but the machine mustn't act on it.
 }
   claim @layers.size <= @entry.edition.sections.size
+  claim every feeder, layer in @layers {
+    section = @entry.edition.sections[feeder]
+    layer == 0 or layer == section or layer == 2 * section
+  }
   // Every fault leaves its mark, and nothing else does.
   claim (@layers != @entry.edition.sections[..@layers.size])
     == (@has_detected_miss or @hidden_fault is not none)
@@ -47,6 +51,9 @@ pub fn Book.is_spoiled(self) -> Bool { @has_detected_miss or @hidden_fault is no
 
 // How many of a feeder's sections are in the book.
 pub fn Book.sections_from(self, feeder: Int) -> Int {
+  // They account for all the thickness that the feeder added.
+  claim if @layers.get(feeder) is some(added) { added == result * @entry.edition.sections[feeder] }
+
   layer = @layers.get(feeder) else return 0
   if layer == 0 { 0 } else if layer == @entry.edition.sections[feeder] { 1 } else { 2 }
 }
@@ -91,6 +98,9 @@ pub fn Book.pass_feeder(edit self, fault: Fault?) -> Bool {
   // After a detected miss, later feeders add nothing.
   claim if old @has_detected_miss { @layers == old @layers + [0] }
   claim @has_detected_miss == (old @has_detected_miss or (result and fault == :miss))
+
+  // The feeder drops just what was foreseen.
+  claim @sections_from((old self).next_feeder()) == (old self).next_drop(fault)
 
   has_happened = @would_suffer(fault)
   @layers.push(@next_drop(fault) * @entry.edition.sections[@next_feeder()])

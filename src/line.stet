@@ -71,6 +71,14 @@ pub type Line {
       is_at(entry, number, slot) and @places.get(entry.name) == entry.place
     }
   }
+  claim @hoppers.size == @feeders.size and @tallies.size == @feeders.size
+  // Each section that was ordered has been stitched, or its entry is waiting or on the chain.
+  claim every feeder, tally in @tallies {
+    tally.ordered
+      == tally.stitched
+        + @waiting.count(entry => entry.edition.draws_on(feeder))
+        + @chain.count(book => book.entry.edition.draws_on(feeder))
+  }
   // The feeders never change, and nor does an edition once it has been added.
   claim every method {
     @feeders == old @feeders
@@ -89,6 +97,15 @@ pub type Line {
   // Only a step stacks a magazine or moves a book, so nothing happens without its event.
   claim every pub method except [step] {
     (old @bundles).is_prefix_of(@bundles) and @chain == old @chain
+  }
+  // Only a step counts a section, and only a step or a load changes what a hopper holds.
+  claim every pub method except [step] {
+    every feeder, tally in old @tallies {
+      @tallies[feeder].stitched == tally.stitched and @tallies[feeder].wasted == tally.wasted
+    }
+  }
+  claim every pub method except [step, load] {
+    every feeder, hopper in old @hoppers { @hoppers[feeder].left == hopper.left }
   }
 
 spec fn is_at(entry: Entry, bundle: Int, slot: Int) -> Bool {

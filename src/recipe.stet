@@ -75,6 +75,8 @@ pub fn Edition.new(recipe: Recipe, feeders: [Feeder]) -> Edition fails Refusal {
 }
 
 pub fn Edition.draws_on(self, feeder: Int) -> Bool {
+  claim never panics
+
   @sections.get(feeder) is some(section) and section != 0
 }
 

@@ -16,6 +16,13 @@ pub fn Line.step(edit self) -> List<Event> {
   )
   claim @are_misses_reported(result, (old self).books_before_gauge())
 
+  // Each section that's dropped is counted once, and stays with its book when that leaves the
+  // chain.
+  claim @has_tallied_only_gauged_book(old self)
+  claim every feeder in 0..@feeders.size {
+    @counted(feeder) == (old self).counted(feeder) + just_dropped(@chain, feeder)
+  }
+
   // Each step brings the job's end closer, so a caller can't cause more of them than its job needs.
   claim 0 <= @most_steps_left() < (old self).most_steps_left()
 
@@ -181,6 +188,27 @@ spec fn reports_miss(event: Event, book: Book, feeders: [Feeder], bundles: [Bund
     and book.layers.last() == 0
 }
 
+// The sections of a book at the gauge are counted as stitched if it's perfect, and else as wasted.
+spec fn Line.has_tallied_only_gauged_book(self, earlier: Line) -> Bool {
+  @tallies.size == earlier.tallies.size and every feeder, tally in earlier.tallies {
+    sections = if earlier.book_at_gauge() is some(book) { book.sections_from(feeder) } else { 0 }
+    wasted = if earlier.is_about_to_eject() { sections } else { 0 }
+    @tallies[feeder].wasted == tally.wasted + wasted
+      and @tallies[feeder].stitched == tally.stitched + sections - wasted
+  }
+}
+
+// How many of a feeder's sections are on the chain, stitched or wasted.
+spec fn Line.counted(self, feeder: Int) -> Int {
+  tally = @tallies.get(feeder) else return 0
+  @chain.sum(book => book.sections_from(feeder)) + tally.stitched + tally.wasted
+}
+
+// How many sections a feeder added to the book that has just passed it, if there is one.
+spec fn just_dropped(chain: [Book], feeder: Int) -> Int {
+  chain.sum(book => if book.layers.size == feeder + 1 { book.sections_from(feeder) } else { 0 })
+}
+
 // Each waiting entry takes one trip along the chain, and each pending fault can add one more.
 spec fn Line.most_steps_left(self) -> Int {
   opaque
@@ -224,6 +252,8 @@ fn Line.finish_leading_book(edit self) -> List<Event> {
   claim @waiting.first() == (old self).next_to_start()
   claim @most_steps_left()
     == (old self).most_steps_left() - Int((old self).book_at_gauge() is not none)
+  claim @has_tallied_only_gauged_book(old self)
+  claim every feeder in 0..@feeders.size { @counted(feeder) == (old self).counted(feeder) }
 
   if @chain.is_empty() or not @chain[0].is_gathered() { return [] }
   book = @chain.remove(0)
@@ -260,6 +290,9 @@ fn Line.move_chain(edit self, is_remake: Bool, edit events: List<Event>) {
   claim is_start_reported(events, (old @waiting).first(), is_remake, @bundles)
   claim @are_misses_reported(events, old @chain)
   claim 0 <= @most_steps_left() <= (old self).most_steps_left() - @chain.size
+  claim every feeder in 0..@feeders.size {
+    @counted(feeder) == (old self).counted(feeder) + just_dropped(@chain, feeder)
+  }
 
   if @waiting.pop_front() is some(entry) {
     bundle = @bundles[entry.place.bundle].name
@@ -304,6 +337,16 @@ fn feed_books(
       chain.count(book => is_at(book.entry, number, slot))
         == (old chain).count(book => is_at(book.entry, number, slot))
     }
+  }
+
+  claim every feeder: Int {
+    chain.count(book => book.entry.edition.draws_on(feeder))
+      == (old chain).count(book => book.entry.edition.draws_on(feeder))
+  }
+
+  claim every feeder: Int {
+    chain.sum(book => book.sections_from(feeder))
+      == (old chain).sum(book => book.sections_from(feeder)) + just_dropped(chain, feeder)
   }
 
   for edit book in chain {
