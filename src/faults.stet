@@ -32,6 +32,12 @@ pub fn PendingFaults.feed(edit self, edit book: Book) -> Fault? {
   // A sensor detects a miss, and nothing else.
   claim book.has_detected_miss == ((old book).has_detected_miss or result == :miss)
 
+  // The feeder drops what was foreseen, and no other feeder's faults change.
+  claim book.sections_from((old book).layers.size) == (old self).next_drop(old book)
+  claim every other: Feed {
+    other.feeder == (old book).layers.size or @next(other) == (old self).next(other)
+  }
+
   feed = Feed { place: book.entry.place, feeder: book.next_feeder() }
   fault = @next(feed)
   if not book.pass_feeder(fault) { return none }
@@ -51,7 +57,7 @@ pub fn PendingFaults.will_spoil(self, book: Book) -> Bool {
   }
 }
 
-fn PendingFaults.next(self, feed: Feed) -> Fault? { (try @queues.get(feed)).first() }
+pub fn PendingFaults.next(self, feed: Feed) -> Fault? { (try @queues.get(feed)).first() }
 
 fn PendingFaults.remove_next(edit self, feed: Feed) {
   proved require @queues.has(feed)

@@ -257,10 +257,16 @@ fn Line.is_still_to_come(self, feed: Feed) -> Bool {
 }
 
 pub fn Line.load(edit self, feeder_name: Str, count: Size) {
+  claim if fails { identical(self, old self) }
+  claim identical(self, Line { ..old self, hoppers: @hoppers })
+
   @hoppers[find_feeder(@feeders, feeder_name)].load(count)
 }
 
 pub fn Line.warn_at(edit self, feeder_name: Str, level: Size) {
+  claim if fails { identical(self, old self) }
+  claim identical(self, Line { ..old self, hoppers: @hoppers })
+
   @hoppers[find_feeder(@feeders, feeder_name)].warn_at(level)
 }
 

@@ -4,6 +4,7 @@ part of line
 // Moves the chain on by one feeder, and returns what happened.
 pub fn Line.step(edit self) -> List<Event> {
   proved require not @is_idle()
+  proved require @can_supply_step()
   claim (old self).is_gauging_reported(result)
   claim @has_stacked_only_gauged_book(old self)
   claim @are_closures_reported(result, old @bundles)
@@ -21,6 +22,12 @@ pub fn Line.step(edit self) -> List<Event> {
   claim @has_tallied_only_gauged_book(old self)
   claim every feeder in 0..@feeders.size {
     @counted(feeder) == (old self).counted(feeder) + just_dropped(@chain, feeder)
+  }
+
+  // Each feeder drops what its hopper was checked for, and that comes out of the hopper.
+  claim every feeder, hopper in old @hoppers {
+    just_dropped(@chain, feeder) == (old self).next_draw(feeder)
+      and @hoppers[feeder].has_given(just_dropped(@chain, feeder), hopper)
   }
 
   // Each step brings the job's end closer, so a caller can't cause more of them than its job needs.
@@ -43,12 +50,29 @@ pub fn Line.step(edit self) -> List<Event> {
 
 // Returns the feeders whose hoppers can't supply the next step, which then mustn't be taken.
 pub fn Line.short_feeders(self) -> List<Text> {
+  claim result.is_empty() == @can_supply_step()
+
   var names = List<Text>()
   if @starting_book() is some(book) and @is_short_for(book) { names.push(@feeders[0].name) }
-  for book in reverse @chain {
+  spec can_start = names.is_empty()
+  for at, book in reverse @chain {
+    invariant names.is_empty()
+      == (can_start
+        and every seen in @chain[at..] { seen.is_gathered() or not @is_short_for(seen) })
+
     if not book.is_gathered() and @is_short_for(book) {
       names.push(@feeders[book.next_feeder()].name)
     }
+  }
+
+  prove every at, book in @chain {
+    about_to_drop(@chain, @faults, book.layers.size) == @faults.next_drop(book)
+  } by {
+    drops_for_one_book(@chain, @faults, at)
+  }
+
+  prove every feeder in 0..@feeders.size {
+    about_to_drop(@chain, @faults, feeder) == 0 or @chain.any(book => book.layers.size == feeder)
   }
 
   names
@@ -56,6 +80,8 @@ pub fn Line.short_feeders(self) -> List<Text> {
 
 // The empty book that the next step would put on the chain.
 fn Line.starting_book(self) -> Book? {
+  claim result == @next_to_start().map(entry => Book(entry))
+
   if @chain.first() is some(book) and book.is_gathered() and book.finish() is :ejected(_) {
     return Book(book.entry)
   }
@@ -198,6 +224,25 @@ spec fn Line.has_tallied_only_gauged_book(self, earlier: Line) -> Bool {
   }
 }
 
+spec fn Line.can_supply_step(self) -> Bool {
+  every feeder, hopper in @hoppers { hopper.holds(@next_draw(feeder)) }
+}
+
+// How many sections the next step would take from a feeder's hopper.
+spec fn Line.next_draw(self, feeder: Int) -> Int {
+  about_to_drop(@chain, @faults, feeder)
+    + if feeder == 0 and @next_to_start() is some(entry) {
+      @faults.next_drop(Book(entry))
+    } else {
+      0
+    }
+}
+
+// How many sections a feeder would add to the book that comes to it next, if there is one.
+spec fn about_to_drop(chain: [Book], faults: PendingFaults, feeder: Int) -> Int {
+  chain.sum(book => if book.layers.size == feeder { faults.next_drop(book) } else { 0 })
+}
+
 // How many of a feeder's sections are on the chain, stitched or wasted.
 spec fn Line.counted(self, feeder: Int) -> Int {
   tally = @tallies.get(feeder) else return 0
@@ -219,6 +264,25 @@ spec fn Line.most_steps_left(self) -> Int {
 spec fn steps_left(chain: [Book], later_trips: Int, trip: Int) -> Int {
   later_trips * trip
     + chain.sum(book => trip - book.layers.size + if book.is_spoiled() { trip } else { 0 })
+}
+
+spec fn is_in_order(chain: [Book]) -> Bool {
+  every ahead in 0..chain.size {
+    every behind in ahead + 1..chain.size { chain[ahead].layers.size > chain[behind].layers.size }
+  }
+}
+
+proof fn drops_for_one_book(chain: [Book], faults: PendingFaults, at: Int) {
+  require is_in_order(chain), 0 <= at < chain.size
+  claim about_to_drop(chain, faults, chain[at].layers.size) == faults.next_drop(chain[at])
+
+  feeder = chain[at].layers.size
+  sum_differs_at(
+    chain,
+    at,
+    book => if book.layers.size == feeder { faults.next_drop(book) } else { 0 },
+    _ => 0,
+  )
 }
 
 spec fn are_names_of(entry: Entry, name: Str, bundle: Str, bundles: [Bundle]) -> Bool {
@@ -254,6 +318,7 @@ fn Line.finish_leading_book(edit self) -> List<Event> {
     == (old self).most_steps_left() - Int((old self).book_at_gauge() is not none)
   claim @has_tallied_only_gauged_book(old self)
   claim every feeder in 0..@feeders.size { @counted(feeder) == (old self).counted(feeder) }
+  claim every feeder in 0..@feeders.size { @next_draw(feeder) == (old self).next_draw(feeder) }
 
   if @chain.is_empty() or not @chain[0].is_gathered() { return [] }
   book = @chain.remove(0)
@@ -294,6 +359,10 @@ fn Line.move_chain(edit self, is_remake: Bool, edit events: List<Event>) {
     @counted(feeder) == (old self).counted(feeder) + just_dropped(@chain, feeder)
   }
 
+  claim every feeder in 0..@feeders.size {
+    just_dropped(@chain, feeder) == (old self).next_draw(feeder)
+  }
+
   if @waiting.pop_front() is some(entry) {
     bundle = @bundles[entry.place.bundle].name
     events.push(
@@ -314,6 +383,7 @@ fn feed_books(
   edit events: List<Event>,
 ) {
   proved require every book in chain { not book.is_gathered() }
+  proved require is_in_order(chain)
   claim (old events).is_prefix_of(events)
   claim every at in (old events).size..events.size {
     any position, book in chain {
@@ -349,7 +419,25 @@ fn feed_books(
       == (old chain).sum(book => book.sections_from(feeder)) + just_dropped(chain, feeder)
   }
 
-  for edit book in chain {
+  claim every feeder: Int {
+    just_dropped(chain, feeder) == about_to_drop(old chain, old faults, feeder)
+  }
+
+  for done, edit book in chain {
+    invariant every at in 0..done {
+      chain[at].sections_from((old chain)[at].layers.size)
+        == (old faults).next_drop((old chain)[at])
+    }
+
+    invariant every feed: Feed {
+      faults.next(feed) == (old faults).next(feed)
+        or (done > 0 and feed.feeder >= (old chain)[done - 1].layers.size)
+    }
+
+    invariant every number: Int {
+      just_dropped(chain[..done], number) == about_to_drop((old chain)[..done], old faults, number)
+    }
+
     feeder = book.next_feeder()
     if faults.feed(edit book) == :miss {
       bundle = bundles[book.entry.place.bundle]
@@ -360,10 +448,20 @@ fn feed_books(
 
 // Takes what each book has just been given out of its feeder's hopper, and returns the warnings.
 fn draw_from_hoppers(edit hoppers: [Hopper], chain: [Book], feeders: [Feeder]) -> List<Event> {
+  proved require every book in chain { 1 <= book.layers.size <= hoppers.size }
+  proved require every feeder, hopper in hoppers { hopper.holds(just_dropped(chain, feeder)) }
+  claim every feeder, earlier in old hoppers {
+    hoppers[feeder].has_given(just_dropped(chain, feeder), earlier)
+  }
+
   claim every event in result { event is :low(_, _) }
 
   var warnings = List<Event>()
-  for book in reverse chain {
+  for at, book in reverse chain {
+    invariant every number, earlier in old hoppers {
+      hoppers[number].has_given(just_dropped(chain[at..], number), earlier)
+    }
+
     feeder = book.next_feeder() - 1
     if hoppers[feeder].draw(book.sections_from(feeder)) is some(left) {
       warnings.push(:low(feeders[feeder].name, left))
