@@ -38,6 +38,14 @@ pub fn PendingFaults.feed(edit self, edit book: Book) -> Fault? {
     other.feeder == (old book).layers.size or @next(other) == (old self).next(other)
   }
 
+  // With no fault pending, the book needs just that much less.
+  claim if old @count == 0 {
+    @count == 0 and every feeder: Int {
+      (old book).sections_needed(feeder) - book.sections_needed(feeder)
+        == if book.layers.size == feeder + 1 { book.sections_from(feeder) } else { 0 }
+    }
+  }
+
   feed = Feed { place: book.entry.place, feeder: book.next_feeder() }
   fault = @next(feed)
   if not book.pass_feeder(fault) { return none }
@@ -47,6 +55,8 @@ pub fn PendingFaults.feed(edit self, edit book: Book) -> Fault? {
 
 // How many sections `feed` would add to the book.
 pub fn PendingFaults.next_drop(self, book: Book) -> Int {
+  claim if @count == 0 { result == book.next_drop(none) }
+
   book.next_drop(@next(Feed { place: book.entry.place, feeder: book.next_feeder() }))
 }
 

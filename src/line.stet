@@ -271,6 +271,16 @@ pub fn Line.warn_at(edit self, feeder_name: Str, level: Size) {
 }
 
 pub fn Line.section_counts(self, feeder_name: Str) -> SectionCounts {
+  claim succeeds == @feeders.any(known => known.name == feeder_name)
+  claim if @feeders.find_where(known => known.name == feeder_name) is some(at) {
+    succeeds
+      and result.left == @hoppers[at].left
+      and result.stitched == @tallies[at].stitched
+      and result.wasted == @tallies[at].wasted
+      and result.chain + result.stitched + result.wasted == @counted(at)
+      and result.needed == @needed(at)
+  }
+
   feeder = find_feeder(@feeders, feeder_name)
   Tally { ordered, stitched, wasted } = @tallies[feeder]
   waiting = ordered - stitched - @chain.count(book => book.entry.edition.draws_on(feeder))
@@ -281,6 +291,16 @@ pub fn Line.section_counts(self, feeder_name: Str) -> SectionCounts {
     wasted,
     needed: waiting + @chain.sum(book => book.sections_needed(feeder)),
   }
+}
+
+spec fn Line.needed(self, feeder: Int) -> Int {
+  @waiting.count(entry => entry.edition.draws_on(feeder))
+    + @chain.sum(book => book.sections_needed(feeder))
+}
+
+// No fault is pending, and every hopper holds at least what's needed.
+pub spec fn Line.is_stocked(self) -> Bool {
+  @faults.count == 0 and every feeder, hopper in @hoppers { hopper.holds(@needed(feeder)) }
 }
 
 pub fn Line.bundle(self, name: Str) -> read Bundle {

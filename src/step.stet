@@ -30,6 +30,10 @@ pub fn Line.step(edit self) -> List<Event> {
       and @hoppers[feeder].has_given(just_dropped(@chain, feeder), hopper)
   }
 
+  // With no fault pending, `needed` is just what will be dropped.
+  claim if old @faults.count == 0 { @has_dropped_as_needed(old self) }
+  claim if (old self).is_stocked() { @is_stocked() }
+
   // Each step brings the job's end closer, so a caller can't cause more of them than its job needs.
   claim 0 <= @most_steps_left() < (old self).most_steps_left()
 
@@ -51,6 +55,7 @@ pub fn Line.step(edit self) -> List<Event> {
 // Returns the feeders whose hoppers can't supply the next step, which then mustn't be taken.
 pub fn Line.short_feeders(self) -> List<Text> {
   claim result.is_empty() == @can_supply_step()
+  claim if @is_stocked() { result.is_empty() } by { stocked_line_can_step(self) }
 
   var names = List<Text>()
   if @starting_book() is some(book) and @is_short_for(book) { names.push(@feeders[0].name) }
@@ -224,7 +229,13 @@ spec fn Line.has_tallied_only_gauged_book(self, earlier: Line) -> Bool {
   }
 }
 
-spec fn Line.can_supply_step(self) -> Bool {
+spec fn Line.has_dropped_as_needed(self, earlier: Line) -> Bool {
+  @faults.count == 0 and every feeder in 0..@feeders.size {
+    @needed(feeder) == earlier.needed(feeder) - just_dropped(@chain, feeder)
+  }
+}
+
+pub spec fn Line.can_supply_step(self) -> Bool {
   every feeder, hopper in @hoppers { hopper.holds(@next_draw(feeder)) }
 }
 
@@ -285,6 +296,30 @@ proof fn drops_for_one_book(chain: [Book], faults: PendingFaults, at: Int) {
   )
 }
 
+proof fn stocked_line_can_step(line: Line) {
+  require line.is_stocked()
+  claim line.can_supply_step()
+
+  prove every feeder in 0..line.feeders.size { line.next_draw(feeder) <= line.needed(feeder) } by {
+    draws_no_more_than_needed(line, feeder)
+  }
+}
+
+proof fn draws_no_more_than_needed(line: Line, feeder: Int) {
+  require line.faults.count == 0, 0 <= feeder < line.feeders.size
+  claim line.next_draw(feeder) <= line.needed(feeder)
+
+  sum_le(
+    line.chain,
+    book => if book.layers.size == feeder { line.faults.next_drop(book) } else { 0 },
+    book => book.sections_needed(feeder),
+  )
+  prove about_to_drop(line.chain, line.faults, 0) == 0
+  prove if line.is_about_to_eject() {
+    line.chain[0].sections_needed(feeder) <= line.chain.sum(book => book.sections_needed(feeder))
+  }
+}
+
 spec fn are_names_of(entry: Entry, name: Str, bundle: Str, bundles: [Bundle]) -> Bool {
   name == entry.name and bundles.get(entry.place.bundle)?.name == bundle
 }
@@ -318,6 +353,7 @@ fn Line.finish_leading_book(edit self) -> List<Event> {
     == (old self).most_steps_left() - Int((old self).book_at_gauge() is not none)
   claim @has_tallied_only_gauged_book(old self)
   claim every feeder in 0..@feeders.size { @counted(feeder) == (old self).counted(feeder) }
+  claim every feeder in 0..@feeders.size { @needed(feeder) == (old self).needed(feeder) }
   claim every feeder in 0..@feeders.size { @next_draw(feeder) == (old self).next_draw(feeder) }
 
   if @chain.is_empty() or not @chain[0].is_gathered() { return [] }
@@ -362,6 +398,8 @@ fn Line.move_chain(edit self, is_remake: Bool, edit events: List<Event>) {
   claim every feeder in 0..@feeders.size {
     just_dropped(@chain, feeder) == (old self).next_draw(feeder)
   }
+
+  claim if old @faults.count == 0 { @has_dropped_as_needed(old self) }
 
   if @waiting.pop_front() is some(entry) {
     bundle = @bundles[entry.place.bundle].name
@@ -423,7 +461,27 @@ fn feed_books(
     just_dropped(chain, feeder) == about_to_drop(old chain, old faults, feeder)
   }
 
+  claim if old faults.count == 0 {
+    faults.count == 0 and every feeder: Int {
+      chain.sum(book => book.sections_needed(feeder))
+        == (old chain).sum(book => book.sections_needed(feeder)) - just_dropped(chain, feeder)
+    }
+  }
+
   for done, edit book in chain {
+    // The prover finds this one too, but only after a long search.
+    invariant every number: Int {
+      chain[..done].sum(fed => fed.sections_from(number)) - just_dropped(chain[..done], number)
+        == (old chain)[..done].sum(unfed => unfed.sections_from(number))
+    }
+
+    invariant if old faults.count == 0 {
+      faults.count == 0 and every number: Int {
+        chain[..done].sum(fed => fed.sections_needed(number)) + just_dropped(chain[..done], number)
+          == (old chain)[..done].sum(unfed => unfed.sections_needed(number))
+      }
+    }
+
     invariant every at in 0..done {
       chain[at].sections_from((old chain)[at].layers.size)
         == (old faults).next_drop((old chain)[at])

@@ -78,6 +78,9 @@ spec fn may_go_on() -> Bool {
 }
 
 fn run_command(edit connection: listener.Connection, edit line: Line, command: Command) {
+  // With no fault pending, and at least `needed` in every hopper, `run` closes every bundle.
+  claim if succeeds and command is :run and (old line).is_stocked() { line.is_idle() }
+
   match command {
     :feeders(feeders) => {
       if not line.is_idle() { fail Refusal.busy }
@@ -126,6 +129,11 @@ fn take_steps(edit connection: listener.Connection, edit line: Line, count: Int)
 
 fn step(edit connection: listener.Connection, edit line: Line) -> Progress {
   proved require not line.is_idle()
+  claim if succeeds { (result is :moved) == (old line).can_supply_step() }
+  claim if succeeds and (old line).is_stocked() { result is :moved and line.is_stocked() }
+
+  // No part of a step happens unless the hoppers can supply all of it.
+  claim (old line).can_supply_step() or (identical(line, old line) and send never called)
 
   short_feeders = line.short_feeders()
   if not short_feeders.is_empty() { return :stopped(short_feeders) }
