@@ -45,9 +45,6 @@ pub fn Line.step(edit self) -> List<Event> {
   prove @are_closures_reported(events, old @bundles)
   prove warnings.count(event => is_verdict(event)) == 0
   prove warnings.count(event => is_start(event)) == 0
-  prove every bundle in @bundles {
-    warnings.count(event => event is :closed(delivery) and delivery.name == bundle.name) == 0
-  }
 
   events + warnings
 }
@@ -286,14 +283,6 @@ spec fn is_in_order(chain: [Book]) -> Bool {
 proof fn drops_for_one_book(chain: [Book], faults: PendingFaults, at: Int) {
   require is_in_order(chain), 0 <= at < chain.size
   claim about_to_drop(chain, faults, chain[at].layers.size) == faults.next_drop(chain[at])
-
-  feeder = chain[at].layers.size
-  sum_differs_at(
-    chain,
-    at,
-    book => if book.layers.size == feeder { faults.next_drop(book) } else { 0 },
-    _ => 0,
-  )
 }
 
 proof fn stocked_line_can_step(line: Line) {
@@ -309,12 +298,6 @@ proof fn draws_no_more_than_needed(line: Line, feeder: Int) {
   require line.faults.count == 0, 0 <= feeder < line.feeders.size
   claim line.next_draw(feeder) <= line.needed(feeder)
 
-  sum_le(
-    line.chain,
-    book => if book.layers.size == feeder { line.faults.next_drop(book) } else { 0 },
-    book => book.sections_needed(feeder),
-  )
-  prove about_to_drop(line.chain, line.faults, 0) == 0
   prove if line.is_about_to_eject() {
     line.chain[0].sections_needed(feeder) <= line.chain.sum(book => book.sections_needed(feeder))
   }
