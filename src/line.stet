@@ -1,5 +1,5 @@
 // The machine, with the job that it's working on.
-part step
+part step, supply
 
 import ./book { Book, Defect, Entry, Fault, Place }
 import ./bundle { Bundle, Delivery }

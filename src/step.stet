@@ -17,8 +17,7 @@ pub fn Line.step(edit self) -> List<Event> {
   )
   claim @are_misses_reported(result, (old self).books_before_gauge())
 
-  // Each section that's dropped is counted once, and stays with its book when that leaves the
-  // chain.
+  // Each section that's dropped is counted once, wherever its book goes.
   claim @has_tallied_only_gauged_book(old self)
   claim every feeder in 0..@feeders.size {
     @counted(feeder) == (old self).counted(feeder) + just_dropped(@chain, feeder)
@@ -47,52 +46,6 @@ pub fn Line.step(edit self) -> List<Event> {
   prove warnings.count(event => is_start(event)) == 0
 
   events + warnings
-}
-
-// Returns the feeders whose hoppers can't supply the next step, which then mustn't be taken.
-pub fn Line.short_feeders(self) -> List<Text> {
-  claim result.is_empty() == @can_supply_step()
-  claim if @is_stocked() { result.is_empty() } by { stocked_line_can_step(self) }
-
-  var names = List<Text>()
-  if @starting_book() is some(book) and @is_short_for(book) { names.push(@feeders[0].name) }
-  spec can_start = names.is_empty()
-  for at, book in reverse @chain {
-    invariant names.is_empty()
-      == (can_start
-        and every seen in @chain[at..] { seen.is_gathered() or not @is_short_for(seen) })
-
-    if not book.is_gathered() and @is_short_for(book) {
-      names.push(@feeders[book.next_feeder()].name)
-    }
-  }
-
-  prove every at, book in @chain {
-    about_to_drop(@chain, @faults, book.layers.size) == @faults.next_drop(book)
-  } by {
-    drops_for_one_book(@chain, @faults, at)
-  }
-
-  prove every feeder in 0..@feeders.size {
-    about_to_drop(@chain, @faults, feeder) == 0 or @chain.any(book => book.layers.size == feeder)
-  }
-
-  names
-}
-
-// The empty book that the next step would put on the chain.
-fn Line.starting_book(self) -> Book? {
-  claim result == @next_to_start().map(entry => Book(entry))
-
-  if @chain.first() is some(book) and book.is_gathered() and book.finish() is :ejected(_) {
-    return Book(book.entry)
-  }
-
-  Book(try @waiting.first())
-}
-
-fn Line.is_short_for(self, book: Book) -> Bool {
-  @hoppers[book.next_feeder()].left is some(left) and left < @faults.next_drop(book)
 }
 
 // Nothing happens in the steps of an idle line, so they only have to be counted.
@@ -216,52 +169,6 @@ spec fn reports_miss(event: Event, book: Book, feeders: [Feeder], bundles: [Bund
     and book.layers.last() == 0
 }
 
-// The sections of a book at the gauge are counted as stitched if it's perfect, and else as wasted.
-spec fn Line.has_tallied_only_gauged_book(self, earlier: Line) -> Bool {
-  @tallies.size == earlier.tallies.size and every feeder, tally in earlier.tallies {
-    sections = if earlier.book_at_gauge() is some(book) { book.sections_from(feeder) } else { 0 }
-    wasted = if earlier.is_about_to_eject() { sections } else { 0 }
-    @tallies[feeder].wasted == tally.wasted + wasted
-      and @tallies[feeder].stitched == tally.stitched + sections - wasted
-  }
-}
-
-spec fn Line.has_dropped_as_needed(self, earlier: Line) -> Bool {
-  @faults.count == 0 and every feeder in 0..@feeders.size {
-    @needed(feeder) == earlier.needed(feeder) - just_dropped(@chain, feeder)
-  }
-}
-
-pub spec fn Line.can_supply_step(self) -> Bool {
-  every feeder, hopper in @hoppers { hopper.holds(@next_draw(feeder)) }
-}
-
-// How many sections the next step would take from a feeder's hopper.
-spec fn Line.next_draw(self, feeder: Int) -> Int {
-  about_to_drop(@chain, @faults, feeder)
-    + if feeder == 0 and @next_to_start() is some(entry) {
-      @faults.next_drop(Book(entry))
-    } else {
-      0
-    }
-}
-
-// How many sections a feeder would add to the book that comes to it next, if there is one.
-spec fn about_to_drop(chain: [Book], faults: PendingFaults, feeder: Int) -> Int {
-  chain.sum(book => if book.layers.size == feeder { faults.next_drop(book) } else { 0 })
-}
-
-// How many of a feeder's sections are on the chain, stitched or wasted.
-spec fn Line.counted(self, feeder: Int) -> Int {
-  tally = @tallies.get(feeder) else return 0
-  @chain.sum(book => book.sections_from(feeder)) + tally.stitched + tally.wasted
-}
-
-// How many sections a feeder added to the book that has just passed it, if there is one.
-spec fn just_dropped(chain: [Book], feeder: Int) -> Int {
-  chain.sum(book => if book.layers.size == feeder + 1 { book.sections_from(feeder) } else { 0 })
-}
-
 // Each waiting entry takes one trip along the chain, and each pending fault can add one more.
 spec fn Line.most_steps_left(self) -> Int {
   opaque
@@ -277,29 +184,6 @@ spec fn steps_left(chain: [Book], later_trips: Int, trip: Int) -> Int {
 spec fn is_in_order(chain: [Book]) -> Bool {
   every ahead in 0..chain.size {
     every behind in ahead + 1..chain.size { chain[ahead].layers.size > chain[behind].layers.size }
-  }
-}
-
-proof fn drops_for_one_book(chain: [Book], faults: PendingFaults, at: Int) {
-  require is_in_order(chain), 0 <= at < chain.size
-  claim about_to_drop(chain, faults, chain[at].layers.size) == faults.next_drop(chain[at])
-}
-
-proof fn stocked_line_can_step(line: Line) {
-  require line.is_stocked()
-  claim line.can_supply_step()
-
-  prove every feeder in 0..line.feeders.size { line.next_draw(feeder) <= line.needed(feeder) } by {
-    draws_no_more_than_needed(line, feeder)
-  }
-}
-
-proof fn draws_no_more_than_needed(line: Line, feeder: Int) {
-  require line.faults.count == 0, 0 <= feeder < line.feeders.size
-  claim line.next_draw(feeder) <= line.needed(feeder)
-
-  prove if line.is_about_to_eject() {
-    line.chain[0].sections_needed(feeder) <= line.chain.sum(book => book.sections_needed(feeder))
   }
 }
 
@@ -485,29 +369,4 @@ fn feed_books(
       events.push(:missed(book.entry.name, bundle.name, feeders[feeder].name))
     }
   }
-}
-
-// Takes what each book has just been given out of its feeder's hopper, and returns the warnings.
-fn draw_from_hoppers(edit hoppers: [Hopper], chain: [Book], feeders: [Feeder]) -> List<Event> {
-  proved require every book in chain { 1 <= book.layers.size <= hoppers.size }
-  proved require every feeder, hopper in hoppers { hopper.holds(just_dropped(chain, feeder)) }
-  claim every feeder, earlier in old hoppers {
-    hoppers[feeder].has_given(just_dropped(chain, feeder), earlier)
-  }
-
-  claim every event in result { event is :low(_, _) }
-
-  var warnings = List<Event>()
-  for at, book in reverse chain {
-    invariant every number, earlier in old hoppers {
-      hoppers[number].has_given(just_dropped(chain[at..], number), earlier)
-    }
-
-    feeder = book.next_feeder() - 1
-    if hoppers[feeder].draw(book.sections_from(feeder)) is some(left) {
-      warnings.push(:low(feeders[feeder].name, left))
-    }
-  }
-
-  warnings
 }
