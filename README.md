@@ -36,6 +36,34 @@ The first seven commands each get `ok`, and `run` gets:
     11 closed dover cy
     ok
 
+## A stop and a refill
+Each feeder draws from a hopper, which is unlimited until you load it. Here the cover runs out. Commands are marked with `>`.
+
+    > feeders news:100 cover:200
+    ok
+    > edition city 290 310 news cover
+    ok
+    > bundle leeds ann:city bob:city
+    ok
+    > load cover 1
+    ok
+    > warn cover 0
+    ok
+    > run
+    1 started ann leeds
+    2 started bob leeds
+    2 low cover 0
+    ok stopped cover
+    > hopper cover
+    ok left:0 chain:1 stitched:0 wasted:0 needed:1
+    > load cover 50
+    ok
+    > run
+    3 stitched ann leeds 300
+    4 stitched bob leeds 300
+    4 closed leeds ann bob
+    ok
+
 ## Protocol
 A command is one line of words. Its reply is any number of events, and then one line that begins with `ok` or `error`. Blank lines are ignored. A name is 1 to 32 of `A-Z a-z 0-9 - _ .`, and a thickness is 1 to 1000000 micrometers.
 
@@ -52,7 +80,7 @@ You can send up to 24 MiB of commands before you read their replies, which is en
 | `load FEEDER COUNT` | Puts 0 to 1000000 sections into the feeder's hopper. A hopper is unlimited until its first load, which leaves it holding just COUNT. |
 | `warn FEEDER LEVEL` | Sets the hopper's warning level, 0 to 1000000, in place of any earlier one. At first there's none. |
 | `step [COUNT]` | Moves the chain on by one feeder, or by up to 1000000. |
-| `run` | Moves the chain until every bundle has closed. |
+| `run` | Moves the chain until every bundle has closed, or a hopper stops the line. |
 | `chain` | Replies `ok ENTRY:FEEDER:THICKNESS...`, with each copy on the chain, the feeder that it has just passed and its thickness so far. |
 | `status BUNDLE` | Replies `ok closed`, or `ok open ENTRY...` with the entries that it still needs. |
 | `hopper FEEDER` | Replies `ok left:N chain:N stitched:N wasted:N needed:N`, in that feeder's sections. |
@@ -105,7 +133,7 @@ Bundles:
 - A bundle closes only with exactly one stitched copy for every entry on its list, in the edition that was ordered.
 - Within a job, a bundle keeps its name and its list, a stacked magazine stays stacked, and a closed bundle stays closed.
 - Each entry is always in exactly one place: waiting, on the chain or in its bundle. The line is idle just when every bundle has closed.
-- Enough steps always bring the line to idle, whatever faults are pending.
+- Enough steps always bring the line to idle, whatever faults are pending, so long as the hoppers can supply them.
 
 Events:
 - A step reports the copy that it gauges exactly once, as `stitched` or `ejected`, and reports no other copy so. The event has that copy's entry, bundle and thickness, and an ejection's reason is true. A copy goes into a bundle just when it's reported as stitched, and in its own entry's slot.
@@ -117,20 +145,27 @@ Commands:
 - A recipe is accepted just when its name is new, the quota allows it, it names real feeders once each, and its range passes a perfect copy but no single miss or double. The edition that's kept under its name has that range and those sections, and doesn't change during the job.
 - A bundle is accepted just when its name and its entries' names are new and distinct, its editions are known, and the quotas allow it. It's added open, with the list that was sent.
 - No two bundles in a job share a name, and nor do two entries. A bundle's name always leads to that bundle.
-- An edition, a bundle or a fault that's refused leaves the line as it was.
+- An edition, a bundle, a fault, a load or a warning level that's refused leaves the line as it was.
+
+Hoppers:
+- No feeder drops a section that its hopper doesn't hold, and a step takes from each hopper just what its feeder dropped. Only a step or a load changes what a hopper holds, which is never above 1000000.
+- Every section that's dropped is counted exactly once: on the chain, and then as stitched or wasted along with its copy.
+- The line stops just when a hopper holds less than the step would take from it. A step that's stopped changes nothing and sends no event, and `load` and `warn` change nothing but hoppers.
+- With no fault pending, a step lowers `needed` by just what the feeder dropped. If every hopper also holds at least `needed`, `run` closes every bundle.
 
 Unknown commands:
 - Once a connection has begun a job, an unknown command doesn't close it, and nothing is run for that line.
 - Before that, nothing that's sent after an unknown command is carried out.
 
 The proofs begin with a line that has been parsed or found to be no command, and end with the events that a step returns. The rest is only tested:
-- Which faults are accepted, that each happens to the copy and at the feeder that it names, and how much a double or a silent miss changes its thickness.
+- Which faults are accepted, that each happens to the copy and at the feeder that it names, and how many sections a double or a silent miss drops.
 - The order in which entries start, the order and numbering of events, and that `missed` isn't repeated within a step.
 - That `step` and `run` take the right number of steps and send every event, and the replies to `chain` and `status`.
+- Which hopper `load` and `warn` act on, which feeders a stop names, when `low` is reported, and that a refilled job has the events and step numbers of one with unlimited hoppers.
 - Which lines are unknown commands, and that each gets one reply and, during a job, changes no other command's.
 - Reading commands, writing replies, which error a refusal gets, beginning a new job, timeouts, a full server and shutdown.
-- The sizes of the quotas. The largest jobs take a few seconds and about 64 MB, or 100 MB if commands are sent far ahead.
+- The sizes of the quotas. The largest jobs take a few seconds and about 64 MB, or 100 MB if commands are sent far ahead. They still take seconds with `hopper` after every step, since it only goes through the copies on the chain.
 
-The first three are compared with a plain model, reply by reply. Generated jobs have up to 6 feeders, with varied thicknesses, recipes and ranges, and run both on the machine and through the server, where they're also sent with a mistyped line after each command. A few long jobs, with up to 64 feeders, run on the machine alone.
+The first four are compared with a plain model, reply by reply. Generated jobs have up to 6 feeders, with varied thicknesses, recipes, ranges and hoppers, and run both on the machine and through the server, where they're also sent with a mistyped line after each command. A few long jobs, with up to 64 feeders, run on the machine alone.
 
 Indexes and arithmetic that aren't proved safe are checked at run time, as is the rule that a bundle has at least one entry. The proofs are about the calls that pass those checks. A failure there would end only that connection.
