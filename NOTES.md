@@ -1,7 +1,7 @@
 # Notes
 
 ## Open questions
-None.
+- When is it too late to switch an entry whose copy has started? The ticket only names a closed bundle. But a good copy that's already unlike the new edition would have to be either delivered or thrown away, which rules 4 and 6 forbid. So that gets `too-late` as well, and any other copy can be switched. If job software would rather have one simple rule, `too-late` could begin as soon as the copy starts.
 
 ## Rules that must always hold
 1. A copy outside its own edition's thickness range is never stitched.
@@ -16,6 +16,8 @@ None.
 10. No feeder drops a section that its hopper doesn't hold, and every section that's dropped is counted exactly once: on the chain, stitched or wasted.
 11. A stop never harms a job. Once refilled, it gives the events and step numbers that it would have given with unlimited hoppers, apart from `low`.
 12. With no fault pending, and at least `needed` in every hopper, `run` closes every bundle.
+13. A switch changes no other entry's edition, and no entry's bundle or turn.
+14. After a switch that's accepted before the job's first step, every later reply is as if the entry had been ordered in that edition.
 
 ## Other rules
 - A connection has begun a job once a `feeders` command on it has been accepted. It stays so until it disconnects, also after every bundle has closed.
@@ -32,14 +34,18 @@ None.
 - HTTP, TLS and STUN are read as lines like anything else, so they get `error unknown-command` once a line has ended.
 - Commands and names are case-sensitive. An entry's name is unique in the whole job, even after its bundle has closed.
 - A bundle may mix editions. It needs at least one entry.
-- Editions and bundles can be added while copies are on the chain, but can't be changed or removed.
+- Editions and bundles can be added while copies are on the chain, but can't be removed. All that can be changed is an entry's edition, by `switch`.
 - Sections are gathered in the order of the feeders, whatever order a recipe names them in.
 - A new job forgets the last one's editions and bundles, and counts its steps from 1 again. It has unlimited hoppers, no warning levels and counts of zero. Steps of an empty chain are counted too.
 - A copy with a detected miss rides on to the gauge, and is ejected even if its thickness is in range.
 - Several faults for the same entry and feeder happen in the order that they were sent, each to a different copy. There's no limit on remakes.
-- Hoppers have no bearing on which faults, editions or bundles are accepted, or on `busy`.
+- Hoppers have no bearing on which faults, editions, bundles or switches are accepted, or on `busy`.
 - A remake starts in the step that ejects its copy, so a first hopper that can't supply the remake holds up the ejection too.
 - A double or a silent miss that waits for the remake leaves an ordinary feed, which takes one section.
 - A warning level that's set while a hopper is unlimited still applies once it's loaded.
 - A spoiled copy's sections count as `chain` until it's ejected. Unless a miss has been detected, later feeders still add to it, and `needed` includes those sections as well as its remake's.
 - `load`, `warn` and `hopper` report a malformed argument before an unknown feeder. Before a job every feeder is unknown, and that error leaves the connection open.
+- A switch goes by a copy's sections, so editions that use the same feeders can always be swapped until the bundle closes, even once the copy is stitched.
+- A fault that's only pending doesn't make a copy spoiled, so it's no help to a switch that's too late.
+- A spoiled copy that's switched goes on drawing from the hoppers of the edition that it had, and `needed` counts those sections as well as its remake's in the new one.
+- Before a job, `switch` gets `error unknown entry NAME`, which leaves the connection open.
