@@ -1,5 +1,6 @@
 // A delivery bundle, which has a slot on the stacker for each entry on its list.
 import ./book { Entry, Magazine }
+import ./recipe { Edition }
 
 pub type Bundle {
   pub readonly name: Text,
@@ -44,6 +45,12 @@ pub fn Bundle.stack(edit self, take magazine: Magazine) {
   slot = magazine.entry.place.slot
   @slots[slot] = magazine
   @empty_slots -= 1
+}
+
+pub fn Bundle.switch(edit self, slot: Size, edition: Frozen<Edition>) {
+  proved require slot < @slots.size and @slots[slot] is none
+
+  @entries[slot].edition = edition
 }
 
 pub fn Bundle.awaited_names(self) -> List<Text> {

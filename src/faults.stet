@@ -1,5 +1,6 @@
 // The faults that a caller has asked for, and that haven't happened yet.
 import ./book { Book, Fault, Place }
+import ./recipe { Edition }
 import ./refusal { check_quota }
 
 // One feeder's turn at one entry's copy.
@@ -65,6 +66,16 @@ pub fn PendingFaults.will_spoil(self, book: Book) -> Bool {
   any feeder in book.next_feeder()..book.entry.edition.sections.size {
     @queues.has(Feed { place: book.entry.place, feeder })
   }
+}
+
+// Returns the first feeder at which an entry has a fault pending, of those that an edition leaves
+// out.
+pub fn PendingFaults.first_outside(self, place: Place, edition: Edition) -> Size? {
+  for feeder in 0..edition.sections.size {
+    if not edition.draws_on(feeder) and @queues.has(Feed { place, feeder }) { return feeder }
+  }
+
+  none
 }
 
 pub fn PendingFaults.next(self, feed: Feed) -> Fault? { (try @queues.get(feed)).first() }

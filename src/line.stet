@@ -1,5 +1,5 @@
 // The machine, with the job that it's working on.
-part step, supply
+part step, supply, switch
 
 import ./book { Book, Defect, Entry, Fault, Place }
 import ./bundle { Bundle, Delivery }
@@ -7,7 +7,7 @@ import ./faults { Feed, PendingFaults }
 import ./hopper { Hopper }
 import ./recipe { Edition, Feeder, Recipe, find_feeder }
 import ./refusal { Kind, Refusal, check_distinct, check_quota }
-import ./tally { Tally, add_orders, add_stitched, add_wasted }
+import ./tally { Tally, add_orders, add_stitched, add_wasted, switch_order }
 
 // An entry on a bundle's list, as a caller describes it.
 pub data Order { name: Text, edition: Text }

@@ -9,6 +9,7 @@ fn Line.answer(edit self, command: Command) -> Text {
     :feeders(feeders) => self = Line(feeders)
     :edition(recipe) => @add_edition(recipe)
     :bundle(name, orders) => @add_bundle(name, orders)
+    :switch(entry, edition) => @switch(entry, edition)
     :fault(fault, entry, feeder) => @add_fault(fault, entry, feeder)
     :load(feeder, count) => @load(feeder, count)
     :warn(feeder, level) => @warn_at(feeder, level)

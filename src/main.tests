@@ -59,6 +59,7 @@ test "a command with a word too many is refused, and does nothing" with scenario
     ("miss ann news cover", "miss ENTRY FEEDER"),
     ("silent-miss ann news cover", "silent-miss ENTRY FEEDER"),
     ("double ann news cover", "double ENTRY FEEDER"),
+    ("switch ann s s", "switch ENTRY EDITION"),
     ("step 1 1", "step [COUNT]"),
     ("run 1", "run"),
     ("chain ann", "chain"),
@@ -762,5 +763,121 @@ test "a hopper command's malformed argument is reported before its unknown feede
     ask("warn q", "error usage warn FEEDER LEVEL")
     ask("hopper", "error usage hopper FEEDER")
     for command in ["load q 0", "warn q 0", "hopper q"] { ask(command, "error unknown feeder q") }
+  })
+}
+
+fn load_regional_job() {
+  ask("feeders a:100 b:200 c:300")
+  ask("edition n 290 310 a b")
+  ask("edition s 390 410 a c")
+  ask("bundle k x:n y:n")
+}
+
+// Runs that job from its start, with no faults, and checks how thick its two magazines are.
+fn run_regional_job(x: Int, y: Int) {
+  ask(
+    "run",
+    "1 started x k / 2 started y k / 4 stitched x k {x} / 5 stitched y k {y} / 5 closed k x y / ok",
+  )
+}
+
+test "a switched entry keeps its place and its turn" with scenarios {
+  with_server(() => {
+    load_regional_job()
+    ask("switch x s")
+    ask("status k", "ok open x y")
+    run_regional_job(x: 400, y: 300)
+  })
+}
+
+test "what's needed follows each switch" with scenarios {
+  with_server(() => {
+    load_regional_job()
+    ask("switch y s")
+    ask("switch y s")
+    ask("hopper a", "ok left:unlimited chain:0 stitched:0 wasted:0 needed:2")
+    ask("hopper b", "ok left:unlimited chain:0 stitched:0 wasted:0 needed:1")
+    ask("hopper c", "ok left:unlimited chain:0 stitched:0 wasted:0 needed:1")
+    ask("switch y n")
+    ask("load c 0")
+    ask("hopper c", "ok left:0 chain:0 stitched:0 wasted:0 needed:0")
+    run_regional_job(x: 300, y: 300)
+  })
+}
+
+test "a waiting entry can be switched while others are on the chain" with scenarios {
+  with_server(() => {
+    load_regional_job()
+    ask("bundle m z:n w:n")
+    ask("step 2", "1 started x k / 2 started y k / ok")
+    ask("switch z s")
+    ask("chain", "ok x:b:300 y:a:100")
+    ask(
+      "run",
+      "3 started z m / 4 stitched x k 300 / 4 started w m / 5 stitched y k 300 / 5 closed k x y"
+        + " / 6 stitched z m 400 / 7 stitched w m 300 / 7 closed m z w / ok",
+    )
+  })
+}
+
+test "a switch can end a stop" with scenarios {
+  with_server(() => {
+    load_regional_job()
+    ask("load a 1")
+    ask("run", "1 started x k / ok stopped a")
+    ask("edition t 490 510 b c")
+    ask("switch y t")
+    ask("run", "2 started y k / 4 stitched x k 300 / 5 stitched y k 500 / 5 closed k x y / ok")
+    ask("hopper a", "ok left:0 chain:0 stitched:1 wasted:0 needed:0")
+  })
+}
+
+test "a switch keeps pending faults, and later ones go by the new edition" with scenarios {
+  with_server(() => {
+    load_regional_job()
+    ask("double x a")
+    ask("switch x s")
+    ask("miss x b", "error not-in-edition b")
+    ask("miss y c", "error not-in-edition c")
+    ask(
+      "run",
+      "1 started x k / 2 started y k / 4 ejected x k 500 thick / 4 restarted x k"
+        + " / 5 stitched y k 300 / 7 stitched x k 400 / 7 closed k x y / ok",
+    )
+  })
+}
+
+test "a switch is refused if a pending fault could then never happen" with scenarios {
+  with_server(() => {
+    load_regional_job()
+    ask("edition u 290 310 c")
+    ask("miss y b")
+    ask("double y a")
+    ask("switch y s", "error not-in-edition b")
+    ask("switch y u", "error not-in-edition a")
+    ask(
+      "run",
+      "1 started x k / 2 started y k / 3 missed y k b / 4 stitched x k 300"
+        + " / 5 ejected y k 200 incomplete / 5 restarted y k / 8 stitched y k 300"
+        + " / 8 closed k x y / ok",
+    )
+  })
+}
+
+test "a switch's errors come in order, and a closed bundle is too late" with scenarios {
+  with_server(() => {
+    ask("switch x s", "error unknown entry x")
+    load_regional_job()
+    ask("switch q r", "error unknown entry q")
+    ask("switch x r", "error unknown edition r")
+    run_regional_job(x: 300, y: 300)
+    ask("switch x s", "error too-late x")
+    ask("switch x n", "error too-late x")
+    ask("switch x r", "error unknown edition r")
+    ask("status k", "ok closed")
+    ask("switch x", "error usage switch ENTRY EDITION")
+    for command in ["switch q s!", "switch q! s"] {
+      ask(command, "error bad-name use 1 to 32 of A-Z a-z 0-9 - _ .")
+    }
   })
 }

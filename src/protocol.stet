@@ -12,6 +12,7 @@ table Verb    | word: Str     | arguments: Str {
   feeders     | "feeders"     | "FEEDER:THICKNESS..."
   edition     | "edition"     | "EDITION MIN MAX FEEDER..."
   bundle      | "bundle"      | "BUNDLE ENTRY:EDITION..."
+  switch      | "switch"      | "ENTRY EDITION"
   miss        | "miss"        | "ENTRY FEEDER"
   silent_miss | "silent-miss" | "ENTRY FEEDER"
   double      | "double"      | "ENTRY FEEDER"
@@ -30,6 +31,7 @@ pub type Command =
   | feeders(List<Feeder>)
   | edition(Recipe)
   | bundle(name: Text, orders: List<Order>)
+  | switch(entry: Text, edition: Text)
   | fault(fault: Fault, entry: Text, feeder: Text)
   | load(feeder: Text, count: Size)
   | warn(feeder: Text, level: Size)
@@ -56,6 +58,7 @@ pub fn parse_command(request: Str) -> Command fails Malformed {
     (:bundle, [name, _, ..]) => {
       :bundle(parse_name(name), arguments[1..].map(word => parse_order(word)))
     }
+    (:switch, [entry, edition]) => :switch(parse_name(entry), parse_name(edition))
     (:miss, [entry, feeder]) => :fault(:miss, parse_name(entry), parse_name(feeder))
     (:silent_miss, [entry, feeder]) => :fault(:silent_miss, parse_name(entry), parse_name(feeder))
     (:double, [entry, feeder]) => :fault(:double, parse_name(entry), parse_name(feeder))

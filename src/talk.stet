@@ -91,6 +91,7 @@ fn run_command(edit connection: listener.Connection, edit line: Line, command: C
     }
     :edition(recipe) => line.add_edition(recipe)
     :bundle(name, orders) => line.add_bundle(name, orders)
+    :switch(entry, edition) => line.switch(entry, edition)
     :fault(fault, entry, feeder) => line.add_fault(fault, entry, feeder)
     :load(feeder, count) => line.load(feeder, count)
     :warn(feeder, level) => line.warn_at(feeder, level)

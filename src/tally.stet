@@ -1,5 +1,6 @@
 // Running totals of each feeder's sections, so that counting them never has to go through the job.
 import ./book { Book, Entry }
+import ./recipe { Edition }
 
 pub data Tally {
   ordered: Int = 0,  // one for each entry whose edition draws on the feeder
@@ -16,6 +17,12 @@ pub fn add_orders(edit tallies: [Tally], entries: [Entry]) {
 
   for feeder, edit tally in tallies {
     tally.ordered += entries.count(entry => entry.edition.draws_on(feeder))
+  }
+}
+
+pub fn switch_order(edit tallies: [Tally], from: Edition, to: Edition) {
+  for feeder, edit tally in tallies {
+    tally.ordered += Int(to.draws_on(feeder)) - Int(from.draws_on(feeder))
   }
 }
 
