@@ -85,12 +85,13 @@ test "it does so in a long job, on up to 64 feeders" {
   var rng = random.new(u64(size))
   row = List.filled_by(size, _ => 1 + rng.below(9))
   has_hoppers = each(false, true)
-  actions = List.filled_by(400, _ => match rng.below(20) {
+  actions = List.filled_by(460, _ => match rng.below(23) {
     0 => Action.edition(draw_design(edit rng))
     1..=4 => :bundle(List.filled_by(1 + rng.below(3), _ => rng.below(64)))
     5..=9 => :fault(Fault.all[rng.below(3)], rng.below(3), rng.below(64))
     10..=12 if has_hoppers => :load(21 * rng.below(4), rng.below(7))
     13 if has_hoppers => :warn(21 * rng.below(4), rng.below(7))
+    20..=22 => :switch(rng.below(3), rng.below(64))
     else => :step
   })
 
@@ -168,5 +169,30 @@ test "whenever no fault is pending, just what's needed finishes the job with not
 
     _ = trial.answer(:run)
     expect trial.is_idle() and trial.hoppers.all(hopper => hopper.left == 0)
+  }
+}
+
+fn Line.reply_to(edit self, request: Str) -> Text {
+  command = protocol.parse_command(request)
+  @answer(command) catch refusal { protocol.refusal_reply(refusal) }
+}
+
+// The model's script has no such switches in it, so this doesn't depend on how the model makes one.
+test "switches before the first step are as if the entries had been ordered that way" (
+  switches: List<(Pick, Pick)>,
+  later: List<Action>,
+) {
+  var ordered: List<Pick> = [0, 0, 0]
+  for (reader, edition) in switches { ordered[reader % 3] = edition % 3 }
+  start: List<Action> = [:edition(widest([0, 2])), :edition(widest([1])), :bundle(ordered)]
+
+  var line = Line.empty()
+  for exchange in model.script(three_feeders, widest([0, 1, 2]), start + later) {
+    if exchange.command.starts_with("bundle b0 ") {
+      expect line.reply_to("bundle b0 r0:e0 r1:e0 r2:e0") == "ok\n"
+      for (reader, edition) in switches { line.switch("r{reader % 3}", "e{edition % 3}") }
+    } else {
+      expect line.reply_to(exchange.command) == exchange.reply
+    }
   }
 }

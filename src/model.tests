@@ -26,6 +26,7 @@ type Handful = Int where 0 <= it <= 6
 pub type Action =
   | edition(Design)
   | bundle(editions: EditionPicks)
+  | switch(from_end: Few, edition: Pick)
   | fault(fault: Fault, from_end: Few, feeder: Pick)
   | load(feeder: Pick, count: Handful)
   | warn(feeder: Pick, level: Handful)
@@ -83,6 +84,7 @@ fn Model.act(edit self, action: Action) -> Exchange {
   match action {
     :edition(design) => @add_edition(design)
     :bundle(editions) => @add_bundle(editions)
+    :switch(from_end, edition) => @switch(@readers.size - 1 - from_end, edition % @recipes.size)
     :fault(fault, from_end, feeder) => {
       @add_fault(Planned {
         reader: @readers.size - 1 - from_end,
@@ -160,6 +162,23 @@ fn Model.add_bundle(edit self, editions: [Pick]) -> Exchange {
   }
 
   accepted(command)
+}
+
+fn Model.switch(edit self, reader: Int, edition: Int) -> Exchange {
+  command = "switch r{reader} e{edition}"
+  if @objection_to_switch(reader, @recipes[edition]) is some(reason) {
+    return Exchange { command, reply: "error {reason}\n" }
+  }
+
+  @readers[reader].edition = edition
+  accepted(command)
+}
+
+fn Model.objection_to_switch(self, reader: Int, recipe: [Int]) -> Text? {
+  if reader < 0 { return "unknown entry r{reader}" }
+  if @readers[reader].is_started { return "too-late r{reader}" }
+  stranded = @planned.filter(plan => plan.reader == reader and not recipe.has(plan.feeder))
+  "not-in-edition f{try stranded.map(plan => plan.feeder).min()}"
 }
 
 // Accepts a fault if, in a trial run to the end, it happens.
