@@ -119,6 +119,18 @@ fn could_cancel_out(first: Fault?, second: Fault?) -> Bool {
   (first == :double and second == :silent_miss) or (first == :silent_miss and second == :double)
 }
 
+// So far, the book is just what it would be if it had been started in this edition.
+pub fn Book.can_switch(self, edition: Edition) -> Bool {
+  not @is_spoiled() and @layers == edition.sections[..@layers.size]
+}
+
+pub fn Book.switch(edit self, edition: Frozen<Edition>) {
+  proved require edition.sections.size == @entry.edition.sections.size
+  proved require @can_switch(edition)
+
+  @entry.edition = edition
+}
+
 // Only `Book.finish` makes one.
 pub type Magazine { pub readonly entry: Entry, layers: ProofOnly<List<Int>> }
   // A copy outside its own edition's thickness range is never stitched.

@@ -881,3 +881,51 @@ test "a switch's errors come in order, and a closed bundle is too late" with sce
     }
   })
 }
+
+test "a copy on the chain can be switched until it's unlike the new edition" with scenarios {
+  with_server(() => {
+    load_regional_job()
+    ask("edition t 490 510 b c")
+    ask("step 2", "1 started x k / 2 started y k / ok")
+    ask("switch x s", "error too-late x")
+    ask("switch y t", "error too-late y")
+    ask("switch x n")
+    ask("switch y s")
+    ask("hopper b", "ok left:unlimited chain:1 stitched:0 wasted:0 needed:0")
+    ask("hopper c", "ok left:unlimited chain:0 stitched:0 wasted:0 needed:1")
+    ask("step")
+    ask("switch y n", "error too-late y")
+    ask("run", "4 stitched x k 300 / 5 stitched y k 400 / 5 closed k x y / ok")
+  })
+}
+
+test "a stitched copy in an open bundle only switches to the same sections" with scenarios {
+  with_server(() => {
+    load_regional_job()
+    ask("edition as-thick 290 310 c")
+    ask("edition twin 300 300 b a")
+    ask("step 4", "1 started x k / 2 started y k / 4 stitched x k 300 / ok")
+    for entry in ["x", "y"] {
+      ask("switch {entry} s", "error too-late {entry}")
+      ask("switch {entry} as-thick", "error too-late {entry}")
+      ask("switch {entry} n")
+      ask("switch {entry} twin")
+    }
+
+    ask("status k", "ok open y")
+    ask("run", "5 stitched y k 300 / 5 closed k x y / ok")
+  })
+}
+
+test "a pending fault is no help to a late switch, and is reported after too-late" with scenarios {
+  with_server(() => {
+    load_regional_job()
+    ask("edition u 290 310 c")
+    ask("edition t 490 510 b c")
+    ask("miss x b")
+    ask("step", "1 started x k / ok")
+    ask("switch x t", "error too-late x")
+    ask("switch x u", "error too-late x")
+    ask("switch x s", "error not-in-edition b")
+  })
+}

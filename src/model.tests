@@ -176,9 +176,23 @@ fn Model.switch(edit self, reader: Int, edition: Int) -> Exchange {
 
 fn Model.objection_to_switch(self, reader: Int, recipe: [Int]) -> Text? {
   if reader < 0 { return "unknown entry r{reader}" }
-  if @readers[reader].is_started { return "too-late r{reader}" }
+  if @is_too_late_for(reader, recipe) { return "too-late r{reader}" }
   stranded = @planned.filter(plan => plan.reader == reader and not recipe.has(plan.feeder))
   "not-in-edition f{try stranded.map(plan => plan.feeder).min()}"
+}
+
+fn Model.is_too_late_for(self, number: Int, recipe: [Int]) -> Bool {
+  reader = @readers[number]
+  if @readers.all(other => other.bundle != reader.bundle or other.is_served) { return true }
+  if reader.is_served { return @recipes[reader.edition].sorted() != recipe.sorted() }
+  for passed, hook in @hooks {
+    if hook is some(attempt) and attempt.reader == number {
+      return not attempt.faults.is_empty()
+        or attempt.sections != recipe.filter(feeder => feeder <= passed).sorted()
+    }
+  }
+
+  false
 }
 
 // Accepts a fault if, in a trial run to the end, it happens.
