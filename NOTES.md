@@ -1,7 +1,7 @@
 # Notes
 
 ## Open questions
-- When is it too late to switch an entry whose copy has started? The ticket only names a closed bundle. But a good copy that's already unlike the new edition would have to be either delivered or thrown away, which rules 4 and 6 forbid. So that gets `too-late` as well, and any other copy can be switched. If job software would rather have one simple rule, `too-late` could begin as soon as the copy starts.
+- When is it too late to switch an entry whose copy has started? The ticket only names a closed bundle. But a good copy that's already unlike the new edition would have to be either delivered or thrown away, which rules 4 and 6 forbid. So that gets `too-late` as well, as does a spoiled copy that would be ejected with just the new edition's sections. Any other copy can be switched. If job software would rather have one simple rule, `too-late` could begin as soon as the copy starts.
 
 ## Rules that must always hold
 1. A copy outside its own edition's thickness range is never stitched.

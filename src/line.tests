@@ -196,3 +196,22 @@ test "switches before the first step are as if the entries had been ordered that
     }
   }
 }
+
+// Generated jobs seldom switch a copy twice while it's on the chain, with a fault on either side.
+test "the line follows the model through any two switches of a copy, at any steps" {
+  set_time_limit(120s)
+  editions: List<Action> = [:edition(widest([0, 2])), :edition(widest([1]))]
+  fault = each(Fault.all)
+  for code in 0..3 * 5 * 3 * 3 * 2 * 3 {
+    var rest = code, actions = editions + [:bundle([0, 0])]
+    actions.push(:fault(fault, 1, take_digit(edit rest, 3)))
+    actions.grow_by(take_digit(edit rest, 5), :step)
+    actions.push(:switch(1, take_digit(edit rest, 3)))
+    actions.push(:fault(:double, 1, take_digit(edit rest, 3)))
+    actions.grow_by(take_digit(edit rest, 2), :step)
+    actions.push(:switch(1, take_digit(edit rest, 3)))
+    _ = follow(model.script(three_feeders, widest([0, 1, 2]), actions))
+  }
+}
+
+fn take_digit(edit code: Int, base: Int) -> Int { replace(edit code, code / base) % base }

@@ -929,3 +929,53 @@ test "a pending fault is no help to a late switch, and is reported after too-lat
     ask("switch x s", "error not-in-edition b")
   })
 }
+
+// With its double, the first copy is 400 thick, which would pass as the new edition.
+test "a spoiled copy is ejected in its old edition, and remade in the new one" with scenarios {
+  with_server(() => {
+    load_regional_job()
+    ask("double x a")
+    ask("step", "1 started x k / ok")
+    ask("switch x s")
+    ask("hopper b", "ok left:unlimited chain:0 stitched:0 wasted:0 needed:2")
+    ask("hopper c", "ok left:unlimited chain:0 stitched:0 wasted:0 needed:1")
+    ask("miss x b", "error not-in-edition b")
+    ask("miss x c")
+    ask(
+      "run",
+      "2 started y k / 4 ejected x k 400 thick / 4 restarted x k / 5 stitched y k 300"
+        + " / 6 missed x k c / 7 ejected x k 100 incomplete / 7 restarted x k"
+        + " / 10 stitched x k 400 / 10 closed k x y / ok",
+    )
+    ask("hopper b", "ok left:unlimited chain:0 stitched:1 wasted:1 needed:0")
+  })
+}
+
+test "a switch can end a stop that's waiting to start a remake" with scenarios {
+  with_server(() => {
+    load_regional_job()
+    ask("edition t 490 510 b c")
+    ask("load a 2")
+    ask("miss x b")
+    ask("run", "1 started x k / 2 started y k / 2 missed x k b / ok stopped a")
+    ask("switch x t")
+    ask(
+      "run",
+      "4 ejected x k 100 incomplete / 4 restarted x k / 5 stitched y k 300 / 7 stitched x k 500"
+        + " / 7 closed k x y / ok",
+    )
+  })
+}
+
+test "a switch can't make a good copy of one that has to be ejected" with scenarios {
+  (fault, reply) = each(("miss", "1 missed x k a / ok"), ("silent-miss", "ok"))
+  with_server(() => {
+    load_regional_job()
+    ask("edition only-b 190 210 b")
+    ask("{fault} x a")
+    ask("step", "1 started x k / {reply}")
+
+    // After a detected miss, the copy won't get its other section.
+    ask("switch x only-b", if fault == "miss" { "ok" } else { "error too-late x" })
+  })
+}

@@ -38,7 +38,13 @@ data Reader { bundle: Int, edition: Int, is_started: Bool = false, is_served: Bo
 data Planned { reader: Int, feeder: Int, fault: Fault }
 
 // A section is known by its feeder's number.
-data Attempt { reader: Int, thickness: Int = 0, sections: List<Int> = [], faults: List<Fault> = [] }
+data Attempt {
+  reader: Int,
+  thickness: Int = 0,
+  sections: List<Int> = [],
+  faults: List<Fault> = [],
+  spoiled_in: Int? = none,  // the reader's edition at the time of the first fault
+}
 
 type Model {
   row: List<Int>,  // each feeder's thickness
@@ -187,27 +193,34 @@ fn Model.is_too_late_for(self, number: Int, recipe: [Int]) -> Bool {
   if reader.is_served { return @recipes[reader.edition].sorted() != recipe.sorted() }
   for passed, hook in @hooks {
     if hook is some(attempt) and attempt.reader == number {
-      return not attempt.faults.is_empty()
-        or attempt.sections != recipe.filter(feeder => feeder <= passed).sorted()
+      if attempt.spoiled_in is some(edition) {
+        to_come =
+          @recipes[edition].filter(feeder => feeder > passed and not attempt.faults.has(:miss))
+        return attempt.sections + to_come.sorted() == recipe.sorted()
+      }
+
+      return attempt.sections != recipe.filter(feeder => feeder <= passed).sorted()
     }
   }
 
   false
 }
 
-// Accepts a fault if, in a trial run to the end, it happens.
+// Accepts a fault if it's in the edition that's now ordered, and happens in a trial run to the end.
 fn Model.add_fault(edit self, plan: Planned) -> Exchange {
   command = "{plan.fault.name.replace("_", "-")} r{plan.reader} f{plan.feeder}"
   var trial = copy self
   trial.planned.push(plan)
-  if trial.finished().planned.is_empty() {
+  is_in_edition =
+    @readers.get(plan.reader) is some(reader) and @recipes[reader.edition].has(plan.feeder)
+  if is_in_edition and trial.finished().planned.is_empty() {
     @planned.push(plan)
     return accepted(command)
   }
 
   reason = match @readers.get(plan.reader) {
     none => "unknown entry r{plan.reader}"
-    some(reader) if @recipes[reader.edition].has(plan.feeder) => "too-late r{plan.reader}"
+    some(_) if is_in_edition => "too-late r{plan.reader}"
     some(_) => "not-in-edition f{plan.feeder}"
   }
 
@@ -287,7 +300,7 @@ fn Model.is_low(self, feeder: Int) -> Bool {
 }
 
 fn Model.inspect(edit self, attempt: Attempt) {
-  Attempt { reader, thickness, sections, faults } = attempt
+  Attempt { reader, thickness, sections, faults, spoiled_in: _ } = attempt
   if faults.last() is some(fault) {
     reason = match fault {
       :miss => "incomplete"
@@ -295,6 +308,7 @@ fn Model.inspect(edit self, attempt: Attempt) {
       :double => "thick"
     }
 
+    expect sections != @recipes[@readers[reader].edition].sorted()
     @note("ejected {@label(reader)} {thickness} {reason}")
     @note("restarted {@label(reader)}")
     @wasted.extend(sections)
@@ -302,6 +316,7 @@ fn Model.inspect(edit self, attempt: Attempt) {
     return
   }
 
+  expect sections == @recipes[@readers[reader].edition].sorted()
   @note("stitched {@label(reader)} {thickness}")
   @stitched.extend(sections)
   @readers[reader].is_served = true
@@ -314,9 +329,8 @@ fn Model.inspect(edit self, attempt: Attempt) {
 
 fn Model.feed(edit self, take attempt: Attempt, feeder: Int) -> Attempt {
   reader = attempt.reader
-  if attempt.faults.has(:miss) or not @recipes[@readers[reader].edition].has(feeder) {
-    return attempt
-  }
+  edition = attempt.spoiled_in else @readers[reader].edition
+  if attempt.faults.has(:miss) or not @recipes[edition].has(feeder) { return attempt }
 
   var sections = 1
   if @planned.find_where(plan => plan.reader == reader and plan.feeder == feeder) is some(at) {
@@ -325,6 +339,7 @@ fn Model.feed(edit self, take attempt: Attempt, feeder: Int) -> Attempt {
     if not (together.has(:double) and together.has(:silent_miss)) {
       @planned.remove(at)
       attempt.faults = together
+      attempt.spoiled_in = edition
       sections = if fault == :double { 2 } else { 0 }
       if fault == :miss { @note("missed {@label(reader)} f{feeder}") }
     }

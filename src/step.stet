@@ -68,7 +68,7 @@ spec fn Line.is_gauging_reported(self, events: [Event]) -> Bool {
 spec fn is_verdict(event: Event) -> Bool { event is :stitched(_, _, _) | :ejected(_, _, _, _) }
 
 spec fn is_true_verdict(event: Event, book: Book, bundles: [Bundle]) -> Bool {
-  tolerance = book.entry.edition.tolerance
+  tolerance = book.edition.tolerance
   match event {
     :stitched(entry, bundle, thickness) => {
       are_names_of(book.entry, entry, bundle, bundles)

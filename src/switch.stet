@@ -13,8 +13,7 @@ pub fn Line.switch(edit self, entry_name: Str, edition_name: Str) {
   if @bundles[place.bundle].slots[place.slot] is none { @reorder(place, edition) }
 }
 
-// It's too late once a good copy is unlike the edition, since that could be neither delivered nor
-// thrown away.
+// It's too late if a copy would have to be delivered in the wrong edition, or a good one ejected.
 fn Line.can_switch(self, place: Place, edition: Edition) -> Bool {
   bundle = @bundles[place.bundle]
   if bundle.slots[place.slot] is some(magazine) {
