@@ -53,7 +53,7 @@ feeders = longest_names("f", FEEDERS)
 editions = longest_names("e", EDITIONS)
 
 
-def ready_client():
+def ready_client(editions=editions):
     client = Client()
     client.load(["feeders " + " ".join(f"{feeder}:100" for feeder in feeders)])
     client.load([f"edition {edition} 6350 6450 {' '.join(feeders)}" for edition in editions])
@@ -107,6 +107,27 @@ def counts_after_every_step():
     assert warnings == FEEDERS
 
 
+def whole_mailing_switched():
+    """Going through the queue for each of these would take minutes."""
+    entries = longest_names("r", ENTRIES)
+    client = ready_client(editions[1:])
+    client.load([f"edition {editions[0]} 100 100 {feeders[-1]}"])
+    client.load([f"bundle {entry} {entry}:{editions[1]}" for entry in entries])
+    client.load([f"double {entry} {feeders[-1]}" for entry in entries])
+    client.load([f"switch {entry} {editions[0]}" for entry in entries[:FEEDERS]])
+    client.send([f"step {FEEDERS}"])
+    assert client.read_events()[0]["started"] == FEEDERS
+
+    deadline = time.monotonic() + 30
+    for edition in [editions[2], editions[0]] * 2:
+        client.load([f"switch {entry} {edition}" for entry in reversed(entries[FEEDERS:])])
+        assert time.monotonic() < deadline
+    assert client.ask(f"hopper {feeders[0]}").endswith(" needed:0")
+    counts, closed = client.run()
+    assert counts["ejected"] == FAULTS and closed == {entry: [entry] for entry in entries}
+    assert client.ask(f"hopper {feeders[0]}").endswith(" stitched:0 wasted:0 needed:0")
+
+
 def largest_bundles():
     client = Client()
     client.load(["feeders f:1", "edition e 1 1 f"])
@@ -114,6 +135,7 @@ def largest_bundles():
     lists = {f"b{start}": entries[start:start + 8190] for start in range(0, ENTRIES, 8190)}
     client.load([f"bundle {name} {':e '.join(listed)}:e" for name, listed in lists.items()])
     assert client.ask("bundle more more:e") == f"error quota entry {ENTRIES}"
+    client.load(["edition twin 1 1 f"] + [f"switch {entry} twin" for entry in entries])
     assert client.ask("status b0") == "ok open " + " ".join(lists["b0"])
     assert client.run()[1] == lists
 
@@ -165,6 +187,7 @@ def main():
         jobs = [
             every_quota_at_once,
             counts_after_every_step,
+            whole_mailing_switched,
             largest_bundles,
             every_fault_on_one_copy,
             many_empty_steps,
