@@ -13,6 +13,10 @@ pub fn Place.is_before(self, other: Place) -> Bool {
 // An order for one copy.
 pub data Entry { name: Text, place: Place, edition: Frozen<Edition> }
 
+pub spec fn Entry.is_for_same_reader(self, other: Entry) -> Bool {
+  @name == other.name and @place == other.place
+}
+
 // A feeder's sensor detects a `miss`. Only the gauge can find the other two.
 pub type Fault = miss | silent_miss | double
 
@@ -78,6 +82,14 @@ pub spec fn Book.has_moved_on_from(self, earlier: Book) -> Bool {
     and if earlier.has_detected_miss { @has_detected_miss and @layers.last() == 0 } else { true }
 }
 
+// Nothing has been added to the book or taken from it, and it's neither spoiled nor mended.
+pub spec fn Book.has_same_pages(self, earlier: Book) -> Bool {
+  @layers == earlier.layers
+    and @has_detected_miss == earlier.has_detected_miss
+    and @is_spoiled() == earlier.is_spoiled()
+    and every feeder: Int { @sections_from(feeder) == earlier.sections_from(feeder) }
+}
+
 // The book has yet to pass this feeder, which has no reason so far to skip it.
 fn Book.awaits(self, feeder: Int) -> Bool {
   feeder >= @next_feeder() and @edition.draws_on(feeder) and not @has_detected_miss
@@ -126,6 +138,9 @@ fn could_cancel_out(first: Fault?, second: Fault?) -> Bool {
 // A good book has to be a start on the new edition. A spoiled one is ejected whatever happens, so
 // it mustn't turn out to be a good copy of that edition.
 pub fn Book.can_switch(self, edition: Edition) -> Bool {
+  proved require edition.sections.size == @edition.sections.size
+  claim @is_spoiled() or result == @layers.is_prefix_of(edition.sections)
+
   if not @is_spoiled() { return @layers == edition.sections[..@layers.size] }
   any feeder, section in edition.sections { section != @final_layer(feeder) }
 }
@@ -139,9 +154,10 @@ fn Book.final_layer(self, feeder: Size) -> Int {
 pub fn Book.switch(edit self, edition: Frozen<Edition>) {
   proved require edition.sections.size == @edition.sections.size
   proved require @can_switch(edition)
+  claim @entry == Entry { ..old @entry, edition } and @has_same_pages(old self)
 
-  @entry.edition = edition
   if not @is_spoiled() { @edition = edition }
+  @entry.edition = edition
 }
 
 // Only `Book.finish` makes one.

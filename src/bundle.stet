@@ -15,11 +15,12 @@ pub type Bundle {
     if slot is some(magazine) { magazine.entry == @entries[at] }
   }
 
-// The bundle has the same name and list as it had earlier, and every magazine that was stacked
+// The bundle has the same name and readers as it had earlier, and every magazine that was stacked
 // then.
 pub spec fn Bundle.keeps(self, earlier: Bundle) -> Bool {
   @name == earlier.name
-    and @entries == earlier.entries
+    and @entries.size == earlier.entries.size
+    and (every at, entry in earlier.entries { @entries[at].is_for_same_reader(entry) })
     and every at, slot in earlier.slots { slot is none or @slots[at] == slot }
 }
 

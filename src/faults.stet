@@ -71,11 +71,20 @@ pub fn PendingFaults.will_spoil(self, book: Book) -> Bool {
 // Returns the first feeder at which an entry has a fault pending, of those that an edition leaves
 // out.
 pub fn PendingFaults.first_outside(self, place: Place, edition: Edition) -> Size? {
+  claim (result is none) == @fit(place, edition)
+
   for feeder in 0..edition.sections.size {
     if not edition.draws_on(feeder) and @queues.has(Feed { place, feeder }) { return feeder }
   }
 
   none
+}
+
+// The edition uses every feeder at which the entry has a fault pending.
+pub spec fn PendingFaults.fit(self, place: Place, edition: Edition) -> Bool {
+  every feeder in 0..edition.sections.size {
+    edition.draws_on(feeder) or @next(Feed { place, feeder }) is none
+  }
 }
 
 pub fn PendingFaults.next(self, feed: Feed) -> Fault? { (try @queues.get(feed)).first() }

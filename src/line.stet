@@ -48,6 +48,9 @@ pub type Line {
   // Nothing is made that wasn't ordered.
   claim every entry in @waiting { is_listed(entry, @bundles) }
   claim every book in @chain { is_listed(book.entry, @bundles) }
+  // Entries start in the order of the lists.
+  claim is_sorted_by_place(@waiting.into_list())
+  claim is_ahead_of_queue(@chain, @waiting.into_list())
   // Each book is at a feeder of its own, and they're in the order of the feeders.
   claim every book in @chain { 1 <= book.next_feeder() <= @feeders.size }
   claim every ahead in 0..@chain.size {
@@ -88,14 +91,19 @@ pub type Line {
   claim every method {
     every number, bundle in old @bundles { @bundles.get(number) is some(now) and now.keeps(bundle) }
   }
+  // Only a switch changes an entry's edition.
+  claim every method except [switch, reorder] {
+    every number, bundle in old @bundles { @bundles.get(number)?.entries == bundle.entries }
+  }
   // A closed bundle stays closed, with the same magazines.
   claim every method {
     every number, bundle in old @bundles {
       if bundle.is_closed() { @bundles.get(number) == bundle }
     }
   }
-  // Only a step stacks a magazine or moves a book, so nothing happens without its event.
-  claim every pub method except [step] {
+  // Only a step stacks a magazine or moves a book, so nothing happens without its event. What a
+  // switch leaves alone is in its own claims.
+  claim every pub method except [step, switch] {
     (old @bundles).is_prefix_of(@bundles) and @chain == old @chain
   }
   // Only a step counts a section, and only a step or a load changes what a hopper holds.
@@ -114,6 +122,25 @@ spec fn is_at(entry: Entry, bundle: Int, slot: Int) -> Bool {
 
 spec fn is_listed(entry: Entry, bundles: [Bundle]) -> Bool {
   bundles.get(entry.place.bundle) is some(bundle) and bundle.entries.get(entry.place.slot) == entry
+}
+
+spec fn is_sorted_by_place(entries: [Entry]) -> Bool {
+  opaque
+  every ahead in 0..entries.size {
+    every behind in ahead + 1..entries.size {
+      entries[ahead].place.is_before(entries[behind].place)
+    }
+  }
+}
+
+// Once the gauge has been cleared partway through a step, the first in the queue may be a remake.
+spec fn is_ahead_of_queue(chain: [Book], waiting: [Entry]) -> Bool {
+  opaque
+  every book in chain {
+    every turn, entry in waiting {
+      book.entry.place.is_before(entry.place) or (turn == 0 and not chain[0].is_gathered())
+    }
+  }
 }
 
 // A line that has no feeders yet, and so can make nothing.

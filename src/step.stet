@@ -230,7 +230,9 @@ fn Line.finish_leading_book(edit self) -> List<Event> {
   match book.finish() {
     :ejected(defect) => {
       // At most one book leaves in a step, and one can start, so a remake never has to wait.
+      proof remake_keeps_order((old @chain), (old @waiting).into_list())
       @waiting.push_front(entry)
+      prove @waiting.into_list() == [entry] + (old @waiting).into_list()
       add_wasted(edit @tallies, book)
       [:ejected(entry.name, bundle.name, book.thickness(), defect)]
     }
@@ -276,7 +278,39 @@ fn Line.move_chain(edit self, is_remake: Bool, edit events: List<Event>) {
     @chain.push(Book(entry))
   }
 
+  spec unfed = @chain
+  prove @waiting.into_list() == (old @waiting).into_list()[min(1, (old @waiting).size)..]
+  proof start_keeps_order(old @chain, (old @waiting).into_list(), @waiting.into_list())
+  prove every book in unfed { is_before_all(book.entry, @waiting.into_list()) }
   feed_books(edit @chain, edit @faults, @feeders, @bundles, edit events)
+  proof feeding_keeps_order(unfed, @chain, @waiting.into_list())
+}
+
+spec fn is_before_all(started: Entry, waiting: [Entry]) -> Bool {
+  opaque
+  every entry in waiting { started.place.is_before(entry.place) }
+}
+
+proof fn remake_keeps_order(chain: [Book], waiting: [Entry]) {
+  require chain.size > 0 and chain[0].is_gathered()
+  require chain.size == 1 or not chain[1].is_gathered()
+  require is_sorted_by_place(waiting), is_ahead_of_queue(chain, waiting)
+  claim is_sorted_by_place([chain[0].entry] + waiting)
+  claim is_ahead_of_queue(chain[1..], [chain[0].entry] + waiting)
+}
+
+proof fn start_keeps_order(chain: [Book], waiting: [Entry], rest: [Entry]) {
+  require rest == waiting[min(1, waiting.size)..]
+  require is_sorted_by_place(waiting), is_ahead_of_queue(chain, waiting)
+  claim is_sorted_by_place(rest)
+  claim every book in chain { is_before_all(book.entry, rest) }
+  claim waiting.is_empty() or is_before_all(waiting[0], rest)
+}
+
+proof fn feeding_keeps_order(unfed: [Book], fed: [Book], waiting: [Entry]) {
+  require every book in unfed { is_before_all(book.entry, waiting) }
+  require fed.size == unfed.size and every at, book in fed { book.entry == unfed[at].entry }
+  claim is_ahead_of_queue(fed, waiting)
 }
 
 // This can't be given the Line, whose claims don't hold while a new book has yet to reach a feeder.
@@ -341,6 +375,10 @@ fn feed_books(
       chain[..done].sum(fed => fed.sections_from(number)) - just_dropped(chain[..done], number)
         == (old chain)[..done].sum(unfed => unfed.sections_from(number))
     }
+
+    invariant every at in 0..done { chain[at].has_moved_on_from((old chain)[at]) }
+    invariant steps_left(chain[..done], faults.count, feeders.size + 1)
+      <= steps_left((old chain)[..done], old faults.count, feeders.size + 1) - done
 
     invariant if old faults.count == 0 {
       faults.count == 0 and every number: Int {

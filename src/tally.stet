@@ -21,6 +21,12 @@ pub fn add_orders(edit tallies: [Tally], entries: [Entry]) {
 }
 
 pub fn switch_order(edit tallies: [Tally], from: Edition, to: Edition) {
+  claim every feeder, earlier in old tallies {
+    tallies[feeder].ordered
+        == earlier.ordered + Int(to.draws_on(feeder)) - Int(from.draws_on(feeder))
+      and tallies[feeder] == Tally { ..earlier, ordered: tallies[feeder].ordered }
+  }
+
   for feeder, edit tally in tallies {
     tally.ordered += Int(to.draws_on(feeder)) - Int(from.draws_on(feeder))
   }
