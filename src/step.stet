@@ -291,6 +291,7 @@ spec fn is_before_all(started: Entry, waiting: [Entry]) -> Bool {
   every entry in waiting { started.place.is_before(entry.place) }
 }
 
+// These three show that each part of a step keeps the queue in order, and behind the chain.
 proof fn remake_keeps_order(chain: [Book], waiting: [Entry]) {
   require chain.size > 0 and chain[0].is_gathered()
   require chain.size == 1 or not chain[1].is_gathered()

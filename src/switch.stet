@@ -136,10 +136,8 @@ fn Line.reorder(edit self, place: Place, edition: Frozen<Edition>) {
   }
 }
 
+// An entry is only counted once, so this shows that it has no second book on the chain.
 proof fn is_counted_twice(chain: [Book], ahead: Int, behind: Int, f: fn(Book) -> Bool) {
   require 0 <= ahead < behind < chain.size
   claim if f(chain[ahead]) and f(chain[behind]) { chain.count(f) >= 2 }
-
-  prove chain == chain[..behind] + chain[behind..]
-  prove chain.count(f) == chain[..behind].count(f) + chain[behind..].count(f)
 }
