@@ -64,6 +64,45 @@ Each feeder draws from a hopper, which is unlimited until you load it. Here the 
     4 closed leeds ann bob
     ok
 
+## A reader who has moved
+`switch ENTRY EDITION` changes the edition that's ordered for an entry of an open bundle. It takes no step, and works during a stop too.
+
+    > feeders news:100 north:200 south:300
+    ok
+    > edition northern 290 310 news north
+    ok
+    > edition southern 390 410 news south
+    ok
+    > bundle leeds ann:northern bob:northern
+    ok
+    > step 2
+    1 started ann leeds
+    2 started bob leeds
+    ok
+    > switch ann southern
+    error too-late ann
+    > switch bob southern
+    ok
+    > run
+    4 stitched ann leeds 300
+    5 stitched bob leeds 400
+    5 closed leeds ann bob
+    ok
+
+Ann's copy already had its northern section, while Bob's only had the news. A switch never delivers the wrong pages or wastes a good copy, so it depends on how far the copy has come:
+
+| The entry's copy | Can be switched to |
+|-|-|
+| Hasn't started | Any edition. |
+| Is on the chain, and good so far | An edition that would have given it the same sections at the feeders that it has passed. It carries on in that edition. |
+| Is on the chain, and spoiled by a fault, detected or not | Any edition, except one with just the sections that it's going to be ejected with. It's finished and gauged in the edition that it had, and remade in the new one. |
+| Is stitched, in an open bundle | An edition with the same sections. |
+| Is in a closed bundle | None, not even its own. |
+
+The entry keeps its name, its bundle, its place on the list and its turn. `needed` follows at once. Pending faults stay pending, so the new edition has to use their feeders, and later faults are accepted or refused by the new edition. An entry can be switched any number of times, and a switch to the edition that it has changes nothing.
+
+After any malformed argument, the errors come in this order: `unknown entry`, `unknown edition`, `too-late` and `not-in-edition`.
+
 ## Protocol
 A command is one line of words. Its reply is any number of events, and then one line that begins with `ok` or `error`. Blank lines are ignored. A name is 1 to 32 of `A-Z a-z 0-9 - _ .`, and a thickness is 1 to 1000000 micrometers.
 
@@ -74,6 +113,7 @@ You can send up to 24 MiB of commands before you read their replies, which is en
 | `feeders FEEDER:THICKNESS...` | Begins a new job, with these feeders in the order that the chain passes them. |
 | `edition EDITION MIN MAX FEEDER...` | Adds a recipe: the thickness range, with both ends included, and the feeders that each add one section. |
 | `bundle BUNDLE ENTRY:EDITION...` | Adds a bundle to the end of the job, with an entry for each copy. Its list has to fit on one line, which holds about 990 entries with the longest names. |
+| `switch ENTRY EDITION` | Changes the edition that's ordered for the entry, as described above. |
 | `miss ENTRY FEEDER` | The next time that the feeder should add to that copy, it drops nothing, and its sensor detects that. |
 | `silent-miss ENTRY FEEDER` | The same, but the sensor doesn't notice. |
 | `double ENTRY FEEDER` | The feeder drops two sections, and the sensor doesn't notice. |
@@ -109,7 +149,7 @@ A step happens only if every hopper holds all that the step would take from it: 
 | `unknown KIND NAME`, `duplicate KIND NAME` | That `feeder`, `edition`, `bundle` or `entry` doesn't exist, or was given twice. |
 | `range-excludes THICKNESS` | The range would eject a perfect copy, which is this thick. |
 | `range-too-wide FEEDER` | The range would pass a copy for which this feeder had missed or doubled. |
-| `not-in-edition FEEDER`, `too-late ENTRY` | The fault wouldn't happen: the copy doesn't use that feeder, or is past it with no remake to come. |
+| `not-in-edition FEEDER`, `too-late ENTRY` | The fault wouldn't happen: the copy doesn't use that feeder, or is past it with no remake to come. For a switch, the entry has a fault pending at a feeder that the new edition doesn't use (the first in the row is named), or its copy has come too far. |
 | `busy` | A new job can't begin while a bundle is open. Reconnect to abandon a job. |
 | `quota KIND LIMIT` | A job holds up to 64 feeders, 1000 editions, and 100000 each of bundles, entries and pending faults. A hopper holds up to 1000000 sections. |
 | `unknown-command` | The line's first word isn't a command. Commands are case-sensitive. Once the connection has begun a job, it stays open and nothing changes. Before that it's closed, since the client may speak another protocol. |
@@ -125,13 +165,13 @@ These are proved for every job and every set of faults.
 Copies:
 - A copy outside its own edition's thickness range is never stitched.
 - After a detected miss, later feeders add nothing to that copy.
-- A stitched copy has exactly one of each of its edition's sections and no others, and such a copy is never ejected.
+- A stitched copy has exactly one of each of its edition's sections and no others, and such a copy is never ejected. A copy's edition is the one that's ordered for its entry, unless it was spoiled before a switch.
 - There's at most one copy at each feeder, and the chain holds them in the order of the feeders. A step moves each on by one feeder, and a copy passes every feeder before it's gauged.
 - An ejected copy is restarted in the same step, for the same entry.
 
 Bundles:
-- A bundle closes only with exactly one stitched copy for every entry on its list, in the edition that was ordered.
-- Within a job, a bundle keeps its name and its list, a stacked magazine stays stacked, and a closed bundle stays closed.
+- A bundle closes only with exactly one stitched copy for every entry on its list, with the sections of the edition that was last ordered.
+- Within a job, a bundle keeps its name and its entries, only a switch changes an entry's edition, a stacked magazine stays stacked, and a closed bundle stays closed.
 - Each entry is always in exactly one place: waiting, on the chain or in its bundle. The line is idle just when every bundle has closed.
 - Enough steps always bring the line to idle, whatever faults are pending, so long as the hoppers can supply them.
 
@@ -145,7 +185,12 @@ Commands:
 - A recipe is accepted just when its name is new, the quota allows it, it names real feeders once each, and its range passes a perfect copy but no single miss or double. The edition that's kept under its name has that range and those sections, and doesn't change during the job.
 - A bundle is accepted just when its name and its entries' names are new and distinct, its editions are known, and the quotas allow it. It's added open, with the list that was sent.
 - No two bundles in a job share a name, and nor do two entries. A bundle's name always leads to that bundle.
-- An edition, a bundle, a fault, a load or a warning level that's refused leaves the line as it was.
+- An edition, a bundle, a switch, a fault, a load or a warning level that's refused leaves the line as it was.
+
+Switches:
+- A switch is accepted just when its entry and edition are known, the bundle is open, the edition uses every feeder where the entry has a fault pending, and the copy allows it. A copy that hasn't started always does, and a good one does just when its sections so far are the new edition's. Which editions a spoiled copy allows is only tested.
+- The entry is then ordered in that edition, or its stitched copy already has just that edition's sections. `needed` counts what's now ordered.
+- No other entry's edition changes, and nor does any entry's name, bundle, place or turn. No copy gains or loses a section or is spoiled, and the hoppers, the pending faults and the count of steps stay as they were.
 
 Hoppers:
 - No feeder drops a section that its hopper doesn't hold, and a step takes from each hopper just what its feeder dropped. Only a step or a load changes what a hopper holds, which is never above 1000000.
@@ -162,10 +207,11 @@ The proofs begin with a line that has been parsed or found to be no command, and
 - The order in which entries start, the order and numbering of events, and that `missed` isn't repeated within a step.
 - That `step` and `run` take the right number of steps and send every event, and the replies to `chain` and `status`.
 - Which hopper `load` and `warn` act on, which feeders a stop names, when `low` is reported, and that a refilled job has the events and step numbers of one with unlimited hoppers.
+- That a switch before the first step is just like ordering that edition, that a spoiled copy is never ejected with just the sections of the edition that it was switched to, and which feeder a refused switch names.
 - Which lines are unknown commands, and that each gets one reply and, during a job, changes no other command's.
 - Reading commands, writing replies, which error a refusal gets, beginning a new job, timeouts, a full server and shutdown.
-- The sizes of the quotas. The largest jobs take a few seconds and about 64 MB, or 100 MB if commands are sent far ahead. They still take seconds with `hopper` after every step, since it only goes through the copies on the chain.
+- The sizes of the quotas. The largest jobs take a few seconds and about 64 MB, or 100 MB if commands are sent far ahead. They still take seconds with `hopper` after every step, since it only goes through the copies on the chain. Switching every entry takes under a second, since each is found by a binary search.
 
-The first four are compared with a plain model, reply by reply. Generated jobs have up to 6 feeders, with varied thicknesses, recipes, ranges and hoppers, and run both on the machine and through the server, where they're also sent with a mistyped line after each command. A few long jobs, with up to 64 feeders, run on the machine alone.
+The first five are compared with a plain model, reply by reply. Generated jobs have up to 6 feeders, with varied thicknesses, recipes, ranges and hoppers, and run both on the machine and through the server, where they're also sent with a mistyped line after each command. A few long jobs, with up to 64 feeders, run on the machine alone.
 
 Indexes and arithmetic that aren't proved safe are checked at run time, as is the rule that a bundle has at least one entry. The proofs are about the calls that pass those checks. A failure there would end only that connection.
