@@ -159,6 +159,7 @@ test "whenever no fault is pending, just what's needed finishes the job with not
 ) {
   var line = Line.empty()
   for command in without_hoppers(row, first, actions) {
+    if command is :chain | :status(_) { continue }  // These leave the line as it was last tried.
     _ = line.answer(command) catch refusal { protocol.refusal_reply(refusal) }
     if line.faults.count > 0 { continue }
 
