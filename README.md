@@ -160,12 +160,13 @@ A connection has begun a job once a `feeders` command on it has been accepted, a
 A connection that stops sending, or stops reading a reply, is closed after a minute, or after an hour once it has begun a job.
 
 ## What's proved, and what's tested
-These are proved for every job and every set of faults.
+These are proved for every job and every set of faults. Most are about the machine inside the server. That each command reaches the machine as you sent it, and that the reply says what the machine did, is only tested.
 
 Copies:
 - A copy outside its own edition's thickness range is never stitched.
 - After a detected miss, later feeders add nothing to that copy.
-- A stitched copy has exactly one of each of its edition's sections and no others, and such a copy is never ejected. A copy's edition is the one that's ordered for its entry, unless it was spoiled before a switch.
+- A stitched copy has exactly one of each of its edition's sections and no others, and such a copy is never ejected.
+- A copy that isn't spoiled is always in the edition that's now ordered for its entry.
 - There's at most one copy at each feeder, and the chain holds them in the order of the feeders. A step moves each on by one feeder, and a copy passes every feeder before it's gauged.
 - An ejected copy is restarted in the same step, for the same entry.
 
@@ -188,8 +189,10 @@ Commands:
 - An edition, a bundle, a switch, a fault, a load or a warning level that's refused leaves the line as it was.
 
 Switches:
-- A switch is accepted just when its entry and edition are known, the bundle is open, the edition uses every feeder where the entry has a fault pending, and the copy allows it. A copy that hasn't started always does, and a good one does just when its sections so far are the new edition's. Which editions a spoiled copy allows is only tested.
-- The entry is then ordered in that edition, or its stitched copy already has just that edition's sections. `needed` counts what's now ordered.
+- A switch is accepted just when its entry and edition are known, the bundle is open, the edition uses every feeder where the entry has a fault pending, and the copy hasn't come too far.
+- A good copy has come too far just when it differs from the new edition at a feeder that it has passed, so one that hasn't started never has. The rule for a spoiled copy is only tested.
+- After a switch, the entry is ordered in the new edition, or its stitched copy already has just that edition's sections.
+- `needed` follows a switch at once. It still includes any sections that a spoiled copy has yet to take for its old edition.
 - No other entry's edition changes, and nor does any entry's name, bundle, place or turn. No copy gains or loses a section or is spoiled, and the hoppers, the pending faults and the count of steps stay as they were.
 
 Hoppers:
@@ -202,16 +205,16 @@ Unknown commands:
 - Once a connection has begun a job, an unknown command doesn't close it, and nothing is run for that line.
 - Before that, nothing that's sent after an unknown command is carried out.
 
-The proofs begin with a line that has been parsed or found to be no command, and end with the events that a step returns. The rest is only tested:
+The rest is only tested:
 - Which faults are accepted, that each happens to the copy and at the feeder that it names, and how many sections a double or a silent miss drops.
 - The order in which entries start, the order and numbering of events, and that `missed` isn't repeated within a step.
 - That `step` and `run` take the right number of steps and send every event, and the replies to `chain` and `status`.
-- Which hopper `load` and `warn` act on, which feeders a stop names, when `low` is reported, and that a refilled job has the events and step numbers of one with unlimited hoppers.
+- Which hopper `load` and `warn` act on, how much a load adds, which feeders a stop names, when `low` is reported, and that a refilled job has the events and step numbers of one with unlimited hoppers.
 - That a switch before the first step is just like ordering that edition, that a spoiled copy is never ejected with just the sections of the edition that it was switched to, and which feeder a refused switch names.
 - Which lines are unknown commands, and that each gets one reply and, during a job, changes no other command's.
-- Reading commands, writing replies, which error a refusal gets, beginning a new job, timeouts, a full server and shutdown.
+- Reading commands and handing them to the machine, writing replies, which error a refusal gets, beginning a new job, timeouts, a full server and shutdown.
 - The sizes of the quotas. The largest jobs take a few seconds and about 64 MB, or 100 MB if commands are sent far ahead. They still take seconds with `hopper` after every step, since it only goes through the copies on the chain. Switching every entry takes under a second, since each is found by a binary search.
 
-The first five are compared with a plain model, reply by reply. Generated jobs have up to 6 feeders, with varied thicknesses, recipes, ranges and hoppers, and run both on the machine and through the server, where they're also sent with a mistyped line after each command. A few long jobs, with up to 64 feeders, run on the machine alone.
+The first five items in that list are tested by comparing every reply with a plain model's. Generated jobs have up to 6 feeders, with varied thicknesses, recipes, ranges and hoppers, and run both on the machine and through the server, where they're also sent with a mistyped line after each command. A few long jobs, with up to 64 feeders, run on the machine alone.
 
 Indexes and arithmetic that aren't proved safe are checked at run time, as is the rule that a bundle has at least one entry. The proofs are about the calls that pass those checks. A failure there would end only that connection.
