@@ -26,3 +26,20 @@ Each case starts on a new connection, with:
 
 ### What README.md calls proved
 It said that the proofs begin with a parsed line, but no claim covers handing a command to the machine. In a scratch copy I swapped the arguments of `switch`, kept only a bundle's first entry and halved each load, and the claims of the changed functions and of `handle_connection` were still proved. It also said that `needed` counts what's now ordered, which leaves out the old sections in case 3.
+
+## 2027-01-08, at fafc7d6 (a second look)
+No bug found. There are three more cases below for the owner to decide, and the four above still stand.
+
+### What I tried
+I read the program's code, and then tried on the built server what the review above had left out.
+- Rows of 7 to 64 feeders: about 22,000 random jobs (13 million commands) on one connection, against a model of my own. They had editions that differ at only a few feeders, ranges at their limits, nearly full hoppers, stops, and switches at every stage. Every reply matched, and every fault that was accepted happened.
+- Real pauses: a job that left a long `run` unread for up to 18 minutes lost nothing, nor did one that was silent for as long. Connections with no job were closed after 60 seconds. I didn't wait out the hour.
+- Sending ahead: 24 MiB of the shortest commands behind an unread `run`, 60 MiB of longer ones, and the largest job with every entry switched (26 MiB) in one write. No reply was missing. A closing error still arrived with 20 MiB sent behind it.
+- Load: 24 of the largest jobs at once took 81 seconds and 1.5 GB, and a newcomer waited 20 ms at most. Callers that hung up during a run left no work or memory behind.
+- Long jobs: the fault quota filled and used up eight times in one job, and the largest job stopped and refilled about 200,000 times (7 seconds).
+- A byte order mark, Unicode spaces, bare CRs, a port in use, bad addresses, and SIGTERM during the largest run.
+
+### For the owner to decide
+1. **A bundle list that's too long ends a running job.** Send `feeders a:100`, `edition n 100 100 a`, `bundle k x:n` and `step`, and then `bundle m` with the 3,300 entries `subscriber-000000:n` to `subscriber-003299:n`. That gets `error line-too-long`, and the connection closes with `x` on the chain. This is as documented, but a list that's refused for any other reason leaves the job alone.
+2. **A job file that begins with a byte order mark is turned away.** The bytes `EF BB BF` and then `feeders a:1` get `error unknown-command`, and the connection closes. Some editors add that mark unseen, and the reply gives no hint of it.
+3. **Tiny jobs fill the server.** With 24 GB of memory, 88 connections that each sent only `feeders a:1` made the next get `error server-full`, while the server was using 4 MB. Each may keep its place for an hour in silence. NOTES.md says that callers are trusted, but a test suite that leaks connections would shut out everyone else, and README.md doesn't say how few fit.
