@@ -474,15 +474,6 @@ test "a job has still begun after other feeders are refused" with scenarios {
   })
 }
 
-test "a line that's too long closes the connection, even during a job" with scenarios {
-  with_server(() => {
-    load_short_job("a")
-    long = write_bytes("a", "{"x".repeat(70_000)}\n", 1s)
-    expect long.bytes() == "error line-too-long\n"
-    expect long.is_closed()
-  })
-}
-
 // The real limit comes from the machine's memory.
 fn serve_one_client() -> u8 {
   options = listener.Options { ..talk.options, max_connections: 1 }
@@ -977,5 +968,30 @@ test "a switch can't make a good copy of one that has to be ejected" with scenar
 
     // After a detected miss, the copy won't get its other section.
     ask("switch x only-b", if fault == "miss" { "ok" } else { "error too-late x" })
+  })
+}
+
+fn load_four_editions() {
+  ask("feeders a:100 b:200 c:300")
+  ask("edition n 290 310 a b")
+  ask("edition s 390 410 a c")
+  ask("edition t 490 510 b c")
+  ask("edition all 590 610 a b c")
+}
+
+test "a job outlasts a bundle list that's too long" with scenarios {
+  orders = List.filled_by(3300, i => "subscriber-{i.zero_pad(6)}:n")
+  with_server(() => {
+    load_four_editions()
+    ask("bundle k x:n")
+    ask("step", "1 started x k / ok")
+    expect send("a", "bundle m {orders.join(" ")}\n") == "error line-too-long\n"
+    ask("status m", "error unknown bundle m")
+    ask("bundle m subscriber-000000:n")
+    ask(
+      "run",
+      "2 started subscriber-000000 m / 4 stitched x k 300 / 4 closed k x"
+        + " / 5 stitched subscriber-000000 m 300 / 5 closed m subscriber-000000 / ok",
+    )
   })
 }
