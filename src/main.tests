@@ -1,7 +1,7 @@
 // These tests run the real main on a simulated network and clock.
 import tasks
 import server/scenarios { checkpoint, send_sigterm, wait, write_bytes, write_bytes_until }
-import ./model { Action, Design, Row }
+import ./model { Action, Design, Pick, Row }
 
 const feeders = "feeders news:400 north:200 south:300 cover:150\n"
 
@@ -202,6 +202,41 @@ test "a mistyped line after each command of a job changes no other reply" (
 
       expect write_bytes("a", lines, 1s).bytes().utf8_lossy() == replies
     }
+  })
+}
+
+type Excess = Int where 1 <= it <= 200_000
+
+// A line that's over the limit, and has a command at each end that would move the chain.
+data Overlong { after: Pick, excess: Excess, noise: List<u8>, has_crlf: Bool }
+
+fn Overlong.bytes(self) -> List<u8> {
+  noise = @noise.filter(byte => byte != '\n').first_items(1000)
+  start = "step".pad_end((64 << 10) + @excess - noise.size - " step".size)
+  concat([start, noise, " step", if @has_crlf { "\r\n" } else { "\n" }])
+}
+
+type OverlongLines = List<Overlong> where 1 <= it.size <= 3
+
+test "lines that are too long, anywhere in a job, change no other reply" (
+  row: Row,
+  first: Design,
+  actions: List<Action>,
+  overlong: OverlongLines,
+) with scenarios {
+  script = model.script(row.map(section => Int(section)), first, actions)
+  var lines = List<u8>(), replies = ""
+  for at, exchange in script {
+    lines.extend("{exchange.command}\n")
+    replies.add(exchange.reply)
+    for line in overlong.filter(line => line.after % script.size == at) {
+      lines.extend(line.bytes())
+      replies.add("error line-too-long\n")
+    }
+  }
+
+  with_server(() => {
+    expect write_bytes("a", lines, 1s).bytes().utf8_lossy() == replies
   })
 }
 

@@ -35,9 +35,12 @@ pub fn handle_connection(edit connection: listener.Connection) {
     protocol.parse_command failed :unknown_command and Line.new never returned _
   }
 
-  // Otherwise it goes on until it can't read or write, or a step is cut short.
+  // Otherwise it goes on until it can't read or write, or a step is cut short. Once feeders have
+  // been accepted, a line that's too long is no reason to end it.
   claim if fails {
-    listener.Connection.read_line failed
+    (any listener.Connection.read_line(_, _) failed reason {
+      reason is not :too_long or Line.new never returned _
+    })
       or listener.Connection.send_while_reading failed
       or step failed
   }
