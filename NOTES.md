@@ -11,7 +11,7 @@
 5. No copy is forgotten: an ejected one is remade for its own bundle, and the line isn't done until every bundle has closed.
 6. A good copy is never thrown away.
 7. A refused command changes nothing, unless README.md says that its error closes the connection.
-8. Once a job has begun, a mistyped command never loses or changes it: every other command gets just the reply that it would have got without that line.
+8. Once a job has begun, a mistyped command or a line that's too long never loses or changes it: every other command gets just the reply that it would have got without that line.
 9. A client that sends an unknown command before it has begun a job is disconnected, and nothing that it sent after that line is carried out.
 10. No feeder drops a section that its hopper doesn't hold, and every section that's dropped is counted exactly once: on the chain, stitched or wasted.
 11. A stop never harms a job. Once refilled, it gives the events and step numbers that it would have given with unlimited hoppers, apart from `low`.
@@ -31,6 +31,7 @@
 - A bundle's list has to fit on one line.
 - A line of nothing but white space, Unicode's included, is blank and not an unknown command.
 - A command needs its line ending. One that's cut off by the end of the connection is dropped, with no reply.
+- `line-too-long` is sent as soon as a line is over the limit, without waiting for its ending.
 - HTTP, TLS and STUN are read as lines like anything else, so they get `error unknown-command` once a line has ended.
 - Commands and names are case-sensitive. An entry's name is unique in the whole job, even after its bundle has closed.
 - A bundle may mix editions. It needs at least one entry.

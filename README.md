@@ -153,7 +153,8 @@ A step happens only if every hopper holds all that the step would take from it: 
 | `busy` | A new job can't begin while a bundle is open. Reconnect to abandon a job. |
 | `quota KIND LIMIT` | A job holds up to 64 feeders, 1000 editions, and 100000 each of bundles, entries and pending faults. A hopper holds up to 1000000 sections. |
 | `unknown-command` | The line's first word isn't a command. Commands are case-sensitive. Once the connection has begun a job, it stays open and nothing changes. Before that it's closed, since the client may speak another protocol. |
-| `line-too-long`, `server-full` | These close the connection. A line may be up to 64 KiB. |
+| `line-too-long` | A line may be up to 64 KiB, without its LF or CRLF. A longer one gets this once, however long it is, and no part of it is carried out. Once the connection has begun a job, it stays open, and the next command begins after that line's ending. Before that it's closed. |
+| `server-full` | There's no room for another connection, so this one is closed. |
 
 A connection has begun a job once a `feeders` command on it has been accepted, and stays so until it disconnects.
 
@@ -201,9 +202,9 @@ Hoppers:
 - The line stops just when a hopper holds less than the step would take from it. A step that's stopped changes nothing and sends no event, and `load` and `warn` change nothing but hoppers.
 - With no fault pending, a step lowers `needed` by just what the feeder dropped. If every hopper also holds at least `needed`, `run` closes every bundle.
 
-Unknown commands:
-- Once a connection has begun a job, an unknown command doesn't close it, and nothing is run for that line.
-- Before that, nothing that's sent after an unknown command is carried out.
+Unknown commands, and lines that are too long:
+- Once a connection has begun a job, neither closes it. Nothing is run for an unknown command, and after a line that's too long, nothing is read or run until the listener has been made to skip a line.
+- Before a job, nothing that's sent after either is carried out.
 
 The rest is only tested:
 - Which faults are accepted, that each happens to the copy and at the feeder that it names, and how many sections a double or a silent miss drops.
@@ -211,10 +212,10 @@ The rest is only tested:
 - That `step` and `run` take the right number of steps and send every event, and the replies to `chain` and `status`.
 - Which hopper `load` and `warn` act on, how much a load adds, which feeders a stop names, when `low` is reported, and that a refilled job has the events and step numbers of one with unlimited hoppers.
 - That a switch before the first step is just like ordering that edition, that a spoiled copy is never ejected with just the sections of the edition that it was switched to, and which feeder a refused switch names.
-- Which lines are unknown commands, and that each gets one reply and, during a job, changes no other command's.
+- Which lines are unknown commands or too long, and that each gets one reply and, during a job, changes no other command's. That just the long line is skipped, and that it isn't kept in memory.
 - Reading commands and handing them to the machine, writing replies, which error a refusal gets, beginning a new job, timeouts, a full server and shutdown.
 - The sizes of the quotas. The largest jobs take a few seconds and about 64 MB, or 100 MB if commands are sent far ahead. They still take seconds with `hopper` after every step, since it only goes through the copies on the chain. Switching every entry takes under a second, since each is found by a binary search.
 
-The first five items in that list are tested by comparing every reply with a plain model's. Generated jobs have up to 6 feeders, with varied thicknesses, recipes, ranges and hoppers, and run both on the machine and through the server, where they're also sent with a mistyped line after each command. A few long jobs, with up to 64 feeders, run on the machine alone.
+The first five items in that list are tested by comparing every reply with a plain model's. Generated jobs have up to 6 feeders, with varied thicknesses, recipes, ranges and hoppers, and run both on the machine and through the server, where they're also sent with a mistyped line after each command, and with overlong lines among them. A few long jobs, with up to 64 feeders, run on the machine alone.
 
 Indexes and arithmetic that aren't proved safe are checked at run time, as is the rule that a bundle has at least one entry. The proofs are about the calls that pass those checks. A failure there would end only that connection.

@@ -553,7 +553,7 @@ test "a pause of under an hour changes no reply, wherever it comes and whoever w
 test "a longer pause gives up the slot, wherever it comes" with scenarios {
   scenarios.run(serve_one_client, () => {
     load_long_job("a")
-    _ = send_and_stop_reading("a", each("", "ru", "run\n"))
+    _ = send_and_stop_reading("a", each("", "ru", "run\n", "run".pad_end(70_000)))
     wait(61m)
     expect send("b", "chain\n") == "ok\n"
   })
@@ -562,7 +562,7 @@ test "a longer pause gives up the slot, wherever it comes" with scenarios {
 test "a paused client doesn't hold up a shutdown" with scenarios {
   with_server(() => {
     load_long_job("a")
-    _ = send_and_stop_reading("a", each("ru", "run\n"))
+    _ = send_and_stop_reading("a", each("ru", "run\n", "run".pad_end(70_000)))
     since = checkpoint()
     send_sigterm()
     expect since.exit_codes() == [0]
@@ -1028,5 +1028,51 @@ test "a job outlasts a bundle list that's too long" with scenarios {
       "2 started subscriber-000000 m / 4 stitched x k 300 / 4 closed k x"
         + " / 5 stitched subscriber-000000 m 300 / 5 closed m subscriber-000000 / ok",
     )
+  })
+}
+
+test "a line that's too long gets one error, and no part of it is carried out" with scenarios {
+  ending = each("\n", "\r\n")
+  is_one_write = each(false, true)
+  exchanges: List<(Text, Text)> = [
+    ("step{" ".repeat(65532)}", "1 started x k\nok\n"),
+    ("step{" ".repeat(65533)}", "error line-too-long\n"),
+    ("{" ".repeat(65537)}step", "error line-too-long\n"),
+    ("step{" ".repeat(1_000_000)}step", "error line-too-long\n"),
+    ("\u{FEFF}step{" ".repeat(65530)}", "error line-too-long\n"),
+    ("chain", "ok x:a:100\n"),
+  ]
+  with_server(() => {
+    load_four_editions()
+    ask("bundle k x:n")
+    for batch in exchanges.chunks(if is_one_write { exchanges.size } else { 1 }) {
+      lines = batch.map(((line, _)) => line + ending).join("")
+      expect send("a", lines) == batch.map(((_, reply)) => reply).join("")
+    }
+  })
+}
+
+test "a pause near the limit or the end of a long line changes no reply" with scenarios {
+  (size, reply) = each(
+    (65536, "1 started x k\nok\nok x:a:100\n"),
+    (65537, "error line-too-long\nok\n"),
+    (65540, "error line-too-long\nok\n"),
+  )
+  lines = "{"step".pad_start(size)}\r\nchain\n"
+  cut = each(65535..=65542)
+  with_server(() => {
+    load_short_job("a")
+    before = send("a", lines[..cut])
+    wait(59m, jumps: 10)
+    expect before + send("a", lines[cut..]) == reply
+  })
+}
+
+test "a line that's too long closes the connection if feeders were only refused" with scenarios {
+  with_server(() => {
+    ask("feeders a:0", "error bad-number use 1 to 1000000")
+    long = write_bytes("a", "feeders a:100{" ".repeat(65536)}\nfeeders a:100\n", 1s)
+    expect long.bytes() == "error line-too-long\n"
+    expect long.is_closed()
   })
 }

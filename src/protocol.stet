@@ -137,6 +137,8 @@ pub fn hopper_reply(counts: SectionCounts) -> Text {
   "ok left:{held} chain:{chain} stitched:{stitched} wasted:{wasted} needed:{needed}\n"
 }
 
+pub const too_long_reply = "error line-too-long\n"
+
 pub fn malformed_reply(malformed: Malformed) -> Text {
   match malformed {
     :unknown_command => "error unknown-command\n"

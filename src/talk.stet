@@ -41,13 +41,19 @@ pub fn handle_connection(edit connection: listener.Connection) {
     (any listener.Connection.read_line(_, _) failed reason {
       reason is not :too_long or Line.new never returned _
     })
+      or listener.Connection.skip_line failed
       or listener.Connection.send_while_reading failed
       or step failed
   }
 
-  // Until feeders have been accepted, nothing more is read or run after an unknown command.
+  // Until feeders have been accepted, nothing more is read or run after an unknown command or
+  // a line that's too long.
   claim before listener.Connection.read_line(_, _) { may_go_on() }
   claim before run_command(_, _, _) { may_go_on() }
+
+  // The rest of a line that's too long is skipped before anything more is read or run.
+  claim before listener.Connection.read_line(_, _) { has_skipped_long_lines() }
+  claim before run_command(_, _, _) { has_skipped_long_lines() }
 
   // A line that isn't a command is never run.
   claim before run_command(_, _, command) {
@@ -57,9 +63,18 @@ pub fn handle_connection(edit connection: listener.Connection) {
   var line = Line.empty()
   loop {
     invariant line.has_job() == (Line.new returned _)
+    invariant line.has_job() or listener.Connection.read_line never failed :too_long
+    invariant line.has_job() or protocol.parse_command never failed :unknown_command
 
     connection.mark_idle()  // A shutdown doesn't wait for a connection that is between requests.
-    request = connection.read_line(max_request_size).utf8_lossy()
+    bytes = connection.read_line(max_request_size) catch :too_long {
+      if not line.has_job() { fail listener.EndReason.too_long }
+      send(edit connection, protocol.too_long_reply)
+      connection.skip_line()
+      continue
+    }
+
+    request = bytes.utf8_lossy()
     if request.is_blank() { continue }
 
     command = protocol.parse_command(request) catch malformed {
@@ -77,7 +92,15 @@ pub fn handle_connection(edit connection: listener.Connection) {
 }
 
 spec fn may_go_on() -> Bool {
-  protocol.parse_command never failed :unknown_command or Line.new returned _
+  Line.new returned _
+    or (protocol.parse_command never failed :unknown_command
+      and listener.Connection.read_line never failed :too_long)
+}
+
+spec fn has_skipped_long_lines() -> Bool {
+  after listener.Connection.read_line(_, _) failed :too_long {
+    listener.Connection.skip_line returned _
+  }
 }
 
 fn run_command(edit connection: listener.Connection, edit line: Line, command: Command) {
@@ -160,7 +183,7 @@ fn send(edit connection: listener.Connection, text: Str) {
 pub fn send_goodbye(socket: net.Conn, reason: listener.EndReason) {
   match reason {
     :full => _ = Net.write(socket, "error server-full\n")
-    :too_long => _ = Net.write(socket, "error line-too-long\n")
+    :too_long => _ = Net.write(socket, protocol.too_long_reply)
     :draining | :idle | :stopped(_) | :closed | :aborted => {}
   }
 }

@@ -169,6 +169,18 @@ def longest_unknown_commands():
     assert client.run()[1] == {"b": ["ann"]}
 
 
+def line_too_long_to_hold():
+    """A gibibyte is over a connection's memory limit, so keeping this line would end the job."""
+    client = ready_client()
+    client.load([f"bundle b ann:{editions[0]}"])
+    piece = b"run ".ljust(1 << 20)
+    for _ in range(1024):
+        client.socket.sendall(piece)
+    assert client.ask("run") == "error line-too-long"
+    assert client.ask("status b") == "ok open ann"
+    assert client.run()[1] == {"b": ["ann"]}
+
+
 def stop_during_a_long_run(server):
     """A client that keeps the chain moving holds up neither another client nor a shutdown."""
     busy = client_with_longest_run()
@@ -192,6 +204,7 @@ def main():
             every_fault_on_one_copy,
             many_empty_steps,
             longest_unknown_commands,
+            line_too_long_to_hold,
         ]
         with concurrent.futures.ThreadPoolExecutor() as pool:
             list(pool.map(lambda job: job(), jobs))
