@@ -1076,3 +1076,16 @@ test "a line that's too long closes the connection if feeders were only refused"
     expect long.is_closed()
   })
 }
+
+test "a job file may begin with a byte order mark, also after another job" with scenarios {
+  with_server(() => {
+    ask("\u{FEFF}feeders a:100")
+    ask("edition n 90 110 a")
+    ask("bundle k x:n")
+    ask("run", "1 started x k / 2 stitched x k 100 / 2 closed k x / ok")
+    ask("\u{FEFF}feeders a:105")
+    ask("edition n 95 115 a")
+    ask("bundle m y:n")
+    ask("run", "1 started y m / 2 stitched y m 105 / 2 closed m y / ok")
+  })
+}
