@@ -240,6 +240,27 @@ test "lines that are too long, anywhere in a job, change no other reply" (
   })
 }
 
+// The second client sends the same lines as the first, each with a mark in front of it.
+test "a byte order mark in front of a line changes no reply" (
+  row: Row,
+  first: Design,
+  actions: List<Action>,
+  noise: List<List<u8>>,
+  noise_at: Pick,
+) with scenarios {
+  script = model.script(row.map(section => Int(section)), first, actions)
+  commands = script.map(exchange => copy exchange.command.bytes)
+  others = noise.map(bytes => bytes.filter(byte => byte != '\n'))
+  at = noise_at % script.size
+  lines = commands[..at] + others.filter(line => not line.starts_with("\u{FEFF}")) + commands[at..]
+  with_server(() => {
+    plain = write_bytes("a", lines.flat_map(line => concat([line, "\n"])), 1s)
+    marked = write_bytes("b", lines.flat_map(line => concat(["\u{FEFF}", line, "\n"])), 1s)
+    expect marked.bytes() == plain.bytes()
+    expect marked.is_closed() == plain.is_closed()
+  })
+}
+
 test "a missed copy is remade ahead of the list, and its bundle waits for it" with scenarios {
   with_server(() => {
     make_ready("a")
