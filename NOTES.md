@@ -18,6 +18,7 @@
 12. With no fault pending, and at least `needed` in every hopper, `run` closes every bundle.
 13. A switch changes no other entry's edition, and no entry's bundle or turn.
 14. After a switch that's accepted before the job's first step, every later reply is as if the entry had been ordered in that edition.
+15. A byte order mark in front of a command changes no reply, so long as the line is within the limit.
 
 ## Other rules
 - A connection has begun a job once a `feeders` command on it has been accepted. It stays so until it disconnects, also after every bundle has closed.
@@ -29,7 +30,7 @@
 - A bundle closes as soon as it's complete, even ahead of an earlier one.
 - Every caller is trusted. There's no sign-in, and no limit for an address.
 - A bundle's list has to fit on one line.
-- A line of nothing but white space, Unicode's included, is blank and not an unknown command.
+- A line of nothing but white space, including Unicode's and any byte order marks, is blank and not an unknown command.
 - A command needs its line ending. One that's cut off by the end of the connection is dropped, with no reply.
 - `line-too-long` is sent as soon as a line is over the limit, without waiting for its ending.
 - HTTP, TLS and STUN are read as lines like anything else, so they get `error unknown-command` once a line has ended.

@@ -104,7 +104,7 @@ The entry keeps its name, its bundle, its place on the list and its turn. `neede
 After any malformed argument, the errors come in this order: `unknown entry`, `unknown edition`, `too-late` and `not-in-edition`.
 
 ## Protocol
-A command is one line of words. Its reply is any number of events, and then one line that begins with `ok` or `error`. Blank lines are ignored. A name is 1 to 32 of `A-Z a-z 0-9 - _ .`, and a thickness is 1 to 1000000 micrometers.
+A command is one line of words. Its reply is any number of events, and then one line that begins with `ok` or `error`. Blank lines are ignored. So is one byte order mark (`EF BB BF`) at the very start of any line, though it counts toward the line's length. A name is 1 to 32 of `A-Z a-z 0-9 - _ .`, and a thickness is 1 to 1000000 micrometers.
 
 You can send up to 24 MiB of commands before you read their replies, which is enough for the largest job. Beyond that, the server waits for you to read.
 
@@ -213,6 +213,7 @@ The rest is only tested:
 - Which hopper `load` and `warn` act on, how much a load adds, which feeders a stop names, when `low` is reported, and that a refilled job has the events and step numbers of one with unlimited hoppers.
 - That a switch before the first step is just like ordering that edition, that a spoiled copy is never ejected with just the sections of the edition that it was switched to, and which feeder a refused switch names.
 - Which lines are unknown commands or too long, and that each gets one reply and, during a job, changes no other command's. That just the long line is skipped, and that it isn't kept in memory.
+- That a byte order mark in front of a command changes no reply.
 - Reading commands and handing them to the machine, writing replies, which error a refusal gets, beginning a new job, timeouts, a full server and shutdown.
 - The sizes of the quotas. The largest jobs take a few seconds and about 64 MB, or 100 MB if commands are sent far ahead. They still take seconds with `hopper` after every step, since it only goes through the copies on the chain. Switching every entry takes under a second, since each is found by a binary search.
 

@@ -429,6 +429,7 @@ test "a client that speaks another protocol is told so, and gets nothing done" w
   stun_request = concat([[0, 1, 0, 0, 0x21, 0x12, 0xA4, 0x42], "transaction1"])
   opening = each(
     copy "GET / HTTP/1.1".bytes,
+    copy "\u{FEFF}GET / HTTP/1.1".bytes,
     copy "POST / HTTP/1.1\r\nHost: example.com\r\n\r\n".bytes,
     tls_hello,
     stun_request,
@@ -1109,4 +1110,22 @@ test "a job file may begin with a byte order mark, also after another job" with 
     ask("bundle m y:n")
     ask("run", "1 started y m / 2 stitched y m 105 / 2 closed m y / ok")
   })
+}
+
+test "only one mark is ignored, and only at the very start of a line" with scenarios {
+  with_server(() => {
+    load_four_editions()
+    ask("bundle k x:n")
+    ask("\u{FEFF}status k", "ok open x")
+    ask("status \u{FEFF}k", "error bad-name use 1 to 32 of A-Z a-z 0-9 - _ .")
+    ask("\u{FEFF}\u{FEFF}step", "error unknown-command")
+    ask("  \u{FEFF}step", "error unknown-command")
+    ask("\u{FEFF}step", "1 started x k / ok")
+    expect send("a", "\u{FEFF}{"chain".pad_start(65533)}\n") == "ok x:a:100\n"
+  })
+}
+
+test "a line of nothing but marks and white space is blank" with scenarios {
+  blank = each("\u{FEFF}", "\u{FEFF}\u{FEFF}", " \u{FEFF}", "\u{FEFF}\u{A0}\r")
+  with_server(() => { ask("{blank}\nchain") })
 }

@@ -8,6 +8,9 @@ import ./refusal { Kind, Refusal }
 const max_name_size = 32
 const max_steps = 1_000_000
 
+// Some editors put this at the start of a file, and a connection may be sent several files.
+const byte_order_mark = "\u{FEFF}"
+
 table Verb    | word: Str     | arguments: Str {
   feeders     | "feeders"     | "FEEDER:THICKNESS..."
   edition     | "edition"     | "EDITION MIN MAX FEEDER..."
@@ -44,7 +47,7 @@ pub type Command =
 pub type Malformed = unknown_command | usage(Text) | bad_name | bad_number(min: Int, max: Int)
 
 pub fn parse_command(request: Str) -> Command fails Malformed {
-  words = request.words().list()
+  words = request.trim_prefix(byte_order_mark).words().list()
   verb =
     Verb.all.first_where(known => words.first() == known.word) else fail Malformed.unknown_command
   arguments = words[1..]
