@@ -1,8 +1,5 @@
 # Notes
 
-## Open questions
-- When is it too late to switch an entry whose copy has started? The ticket only names a closed bundle. But a good copy that's already unlike the new edition would have to be either delivered or thrown away, which rules 4 and 6 forbid. So that gets `too-late` as well, as does a spoiled copy that would be ejected with just the new edition's sections. Any other copy can be switched. If job software would rather have one simple rule, `too-late` could begin as soon as the copy starts.
-
 ## Rules that must always hold
 1. A copy outside its own edition's thickness range is never stitched.
 2. After a detected miss, later feeders add nothing to that copy.
@@ -48,6 +45,5 @@
 - A spoiled copy's sections count as `chain` until it's ejected. Unless a miss has been detected, later feeders still add to it, and `needed` includes those sections as well as its remake's.
 - `load`, `warn` and `hopper` report a malformed argument before an unknown feeder. Before a job every feeder is unknown, and that error leaves the connection open.
 - A switch goes by a copy's sections, so editions that use the same feeders can always be swapped until the bundle closes, even once the copy is stitched.
-- A fault that's only pending doesn't make a copy spoiled, so it's no help to a switch that's too late.
 - A spoiled copy that's switched goes on drawing from the hoppers of the edition that it had, and `needed` counts those sections as well as its remake's in the new one.
 - Before a job, `switch` gets `error unknown entry NAME`, which leaves the connection open.

@@ -95,9 +95,11 @@ Ann's copy already had its northern section, while Bob's only had the news. A sw
 |-|-|
 | Hasn't started | Any edition. |
 | Is on the chain, and good so far | An edition that would have given it the same sections at the feeders that it has passed. It carries on in that edition. |
-| Is on the chain, and spoiled by a fault, detected or not | Any edition, except one with just the sections that it's going to be ejected with. It's finished and gauged in the edition that it had, and remade in the new one. |
+| Is on the chain, and spoiled by a fault, detected or not | Any edition, except one with just the sections that it would be ejected with if no more faults happened. It's finished and gauged in the edition that it had, and remade in the new one. |
 | Is stitched, in an open bundle | An edition with the same sections. |
 | Is in a closed bundle | None, not even its own. |
+
+A switch goes by the faults that have already happened, and one that's only pending doesn't spoil a copy or change its sections. So a switch that's `too-late` can become possible after another fault has happened to the copy.
 
 The entry keeps its name, its bundle, its place on the list and its turn. `needed` follows at once. Pending faults stay pending, so the new edition has to use their feeders, and later faults are accepted or refused by the new edition. An entry can be switched any number of times, and a switch to the edition that it has changes nothing.
 

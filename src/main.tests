@@ -1129,3 +1129,34 @@ test "a line of nothing but marks and white space is blank" with scenarios {
   blank = each("\u{FEFF}", "\u{FEFF}\u{FEFF}", " \u{FEFF}", "\u{FEFF}\u{A0}\r")
   with_server(() => { ask("{blank}\nchain") })
 }
+
+test "a switch that's too late can become possible after another fault" with scenarios {
+  with_server(() => {
+    load_four_editions()
+    for command in ["bundle k x:all", "silent-miss x b", "miss x c"] { ask(command) }
+    ask("step 2", "1 started x k / ok")
+    ask("switch x s", "error too-late x")
+    ask("step", "3 missed x k c / ok")
+    ask("switch x s")
+    ask(
+      "run",
+      "4 ejected x k 100 incomplete / 4 restarted x k / 7 stitched x k 400 / 7 closed k x / ok",
+    )
+  })
+}
+
+test "a second switch can't make a good copy of a spoiled one either" with scenarios {
+  with_server(() => {
+    load_four_editions()
+    ask("bundle k x:all")
+    ask("miss x c")
+    ask("step 3", "1 started x k / 3 missed x k c / ok")
+    ask("switch x n", "error too-late x")
+    ask("switch x t")
+    ask("switch x n", "error too-late x")
+    ask(
+      "run",
+      "4 ejected x k 300 incomplete / 4 restarted x k / 7 stitched x k 500 / 7 closed k x / ok",
+    )
+  })
+}
