@@ -162,6 +162,11 @@ A connection has begun a job once a `feeders` command on it has been accepted, a
 
 A connection that stops sending, or stops reading a reply, is closed after a minute, or after an hour once it has begun a job.
 
+### How many connections fit
+Few do, and the number depends on memory. Each connection is counted as 136 MiB, which is what the largest job may need, however small its own job is. Together they get half of the machine's memory, or of a lower limit that's set by a container or by `STET_MEMORY`, as in `STET_MEMORY=4G`. That's nearly 4 connections for each GB: about 15 with 4 GB, and 88 with 24 GB. The next gets `error server-full`.
+
+A silent job keeps its place for an hour, even if all its bundles have closed. So close each connection when you're done with it, or a test suite that leaks them will shut everyone else out.
+
 ## What's proved, and what's tested
 These are proved for every job and every set of faults. Most are about the machine inside the server. That each command reaches the machine as you sent it, and that the reply says what the machine did, is only tested.
 
