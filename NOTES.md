@@ -6,7 +6,7 @@
 3. A bundle closes only with exactly one good copy for every entry on its list.
 4. No reader gets a magazine with a section that's missing, doubled or from another edition.
 5. No copy is forgotten: an ejected one is remade for its own bundle, and the line isn't done until every bundle has closed.
-6. A good copy is never thrown away.
+6. A good copy is never thrown away: one with just the sections of the edition that was last ordered for its entry is never ejected.
 7. A refused command changes nothing, unless README.md says that its error closes the connection.
 8. Once a job has begun, a mistyped command or a line that's too long never loses or changes it: every other command gets just the reply that it would have got without that line.
 9. A client that sends an unknown command before it has begun a job is disconnected, and nothing that it sent after that line is carried out.

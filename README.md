@@ -173,7 +173,8 @@ These are proved for every job and every set of faults. Most are about the machi
 Copies:
 - A copy outside its own edition's thickness range is never stitched.
 - After a detected miss, later feeders add nothing to that copy.
-- A stitched copy has exactly one of each of its edition's sections and no others, and such a copy is never ejected.
+- A stitched copy has exactly one of each of its edition's sections and no others.
+- A copy with just the sections of the edition that was last ordered for its entry is never ejected. That includes a spoiled copy whose entry has been switched, which never ends up with just those sections.
 - A copy that isn't spoiled is always in the edition that's now ordered for its entry.
 - There's at most one copy at each feeder, and the chain holds them in the order of the feeders. A step moves each on by one feeder, and a copy passes every feeder before it's gauged.
 - An ejected copy is restarted in the same step, for the same entry.
@@ -198,7 +199,7 @@ Commands:
 
 Switches:
 - A switch is accepted just when its entry and edition are known, the bundle is open, the edition uses every feeder where the entry has a fault pending, and the copy hasn't come too far.
-- A good copy has come too far just when it differs from the new edition at a feeder that it has passed, so one that hasn't started never has. The rule for a spoiled copy is only tested.
+- A good copy has come too far just when it differs from the new edition at a feeder that it has passed, so one that hasn't started never has. A spoiled one has just when it would end up with exactly the new edition's sections if no more faults happened.
 - After a switch, the entry is ordered in the new edition, or its stitched copy already has just that edition's sections.
 - `needed` follows a switch at once. It still includes any sections that a spoiled copy has yet to take for its old edition.
 - No other entry's edition changes, and nor does any entry's name, bundle, place or turn. No copy gains or loses a section or is spoiled, and the hoppers, the pending faults and the count of steps stay as they were.
@@ -218,7 +219,7 @@ The rest is only tested:
 - The order in which entries start, the order and numbering of events, and that `missed` isn't repeated within a step.
 - That `step` and `run` take the right number of steps and send every event, and the replies to `chain` and `status`.
 - Which hopper `load` and `warn` act on, how much a load adds, which feeders a stop names, when `low` is reported, and that a refilled job has the events and step numbers of one with unlimited hoppers.
-- That a switch before the first step is just like ordering that edition, that a spoiled copy is never ejected with just the sections of the edition that it was switched to, and which feeder a refused switch names.
+- That a switch before the first step is just like ordering that edition, and which feeder a refused switch names.
 - Which lines are unknown commands or too long, and that each gets one reply and, during a job, changes no other command's. That just the long line is skipped, and that it isn't kept in memory.
 - That a byte order mark in front of a command changes no reply.
 - Reading commands and handing them to the machine, writing replies, which error a refusal gets, beginning a new job, timeouts, a full server and shutdown.

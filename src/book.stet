@@ -30,6 +30,7 @@ pub type Book {
   // Only a book that's going to be ejected can be left in an edition that its entry no longer has.
   claim @edition == @entry.edition or @has_detected_miss or @hidden_fault is not none
   claim @layers.size <= @edition.sections.size == @entry.edition.sections.size
+  claim @edition.agrees_with(@entry.edition)
   claim every feeder, layer in @layers {
     section = @edition.sections[feeder]
     layer == 0 or layer == section or layer == 2 * section
@@ -44,6 +45,18 @@ pub type Book {
     some(:silent_miss) => final_thickness(@layers, @edition) < @edition.tolerance.low
     some(:miss) => false
   }
+  // A spoiled book is never on its way to being a good copy of the edition that's now ordered.
+  claim if @has_detected_miss or @hidden_fault is not none {
+    will_differ(@layers, @edition, @has_detected_miss, @entry.edition)
+  }
+
+// If its remaining feeders all work, a book won't end up with just the wanted edition's sections.
+spec fn will_differ(layers: [Int], edition: Edition, is_skipped: Bool, wanted: Edition) -> Bool {
+  any feeder, section in wanted.sections {
+    to_come = if is_skipped { 0 } else { edition.sections.get(feeder) else 0 }
+    section != (layers.get(feeder) else to_come)
+  }
+}
 
 // How thick a book will be if its remaining feeders all work.
 spec fn final_thickness(layers: [Int], edition: Edition) -> Int {
@@ -116,6 +129,11 @@ pub fn Book.next_drop(self, fault: Fault?) -> Int {
 pub fn Book.pass_feeder(edit self, fault: Fault?) -> Bool {
   proved require not @is_gathered()
 
+  // Otherwise a miss could take away the one section that a switched entry doesn't want.
+  proved require fault is none
+    or @entry.edition.draws_on(@next_feeder())
+    or not @edition.draws_on(@next_feeder())
+
   // After a detected miss, later feeders add nothing.
   claim if old @has_detected_miss { @layers == old @layers + [0] }
   claim @has_detected_miss == (old @has_detected_miss or (result and fault == :miss))
@@ -140,6 +158,9 @@ fn could_cancel_out(first: Fault?, second: Fault?) -> Bool {
 pub fn Book.can_switch(self, edition: Edition) -> Bool {
   proved require edition.sections.size == @edition.sections.size
   claim @is_spoiled() or result == @layers.is_prefix_of(edition.sections)
+  claim if @is_spoiled() {
+    result == will_differ(@layers, @edition, @has_detected_miss, edition)
+  }
 
   if not @is_spoiled() { return @layers == edition.sections[..@layers.size] }
   any feeder, section in edition.sections { section != @final_layer(feeder) }
@@ -152,7 +173,7 @@ fn Book.final_layer(self, feeder: Size) -> Int {
 
 // A spoiled book stays as it is, so that the gauge still catches it. Its remake gets the edition.
 pub fn Book.switch(edit self, edition: Frozen<Edition>) {
-  proved require edition.sections.size == @edition.sections.size
+  proved require @edition.agrees_with(edition)
   proved require @can_switch(edition)
   claim @entry == Entry { ..old @entry, edition } and @has_same_pages(old self)
 
@@ -185,8 +206,9 @@ pub fn Book.finish(self) -> Outcome {
   claim if result is :stitched(magazine) { magazine.entry == @entry and magazine.layers == @layers }
   claim if result is :ejected(defect) { @has_defect(defect) }
 
-  // A good copy is never thrown away.
+  // A good copy is never thrown away, whether it goes by its own edition or the one last ordered.
   claim if @layers == @edition.sections { result is :stitched(_) }
+  claim if @layers == @entry.edition.sections { result is :stitched(_) }
 
   // An earlier double can bring an incomplete book's thickness into range.
   if @has_detected_miss { return :ejected(:incomplete) }

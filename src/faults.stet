@@ -21,6 +21,7 @@ pub fn PendingFaults.add(edit self, feed: Feed, fault: Fault) {
 // Takes a book past its next feeder, and returns the fault that happened there, if any.
 pub fn PendingFaults.feed(edit self, edit book: Book) -> Fault? {
   proved require not book.is_gathered()
+  proved require @fit(book.entry.place, book.entry.edition)
 
   // A book is only spoiled by a fault that was asked for, which is then used up.
   claim @count == old @count - if result is none { 0 } else { 1 }
@@ -38,6 +39,9 @@ pub fn PendingFaults.feed(edit self, edit book: Book) -> Fault? {
   claim every other: Feed {
     other.feeder == (old book).layers.size or @next(other) == (old self).next(other)
   }
+
+  // No fault is added.
+  claim every other: Feed { @next(other) is none or (old self).next(other) is not none }
 
   // With no fault pending, the book needs just that much less.
   claim if old @count == 0 {

@@ -59,10 +59,13 @@ pub type Line {
     }
   }
   // Every edition is for this row of feeders.
-  claim every _, edition in @editions { edition.sections.size == @feeders.size }
+  claim every _, edition in @editions { edition.is_for(@feeders) }
   claim every bundle in @bundles {
-    every entry in bundle.entries { entry.edition.sections.size == @feeders.size }
+    every entry in bundle.entries { entry.edition.is_for(@feeders) }
   }
+  claim every book in @chain { book.edition.is_for(@feeders) }
+  // A fault is only ever pending at a feeder that its entry's edition uses.
+  claim every feed: Feed { @faults.next(feed) is none or is_ordered(feed, @bundles) }
   // A name leads to the bundle or the entry that has it, so no two of them share one.
   claim every name, number in @bundle_numbers { @bundles.get(number)?.name == name }
   claim every number, bundle in @bundles { @bundle_numbers.get(bundle.name) == number }
@@ -122,6 +125,12 @@ spec fn is_at(entry: Entry, bundle: Int, slot: Int) -> Bool {
 
 spec fn is_listed(entry: Entry, bundles: [Bundle]) -> Bool {
   bundles.get(entry.place.bundle) is some(bundle) and bundle.entries.get(entry.place.slot) == entry
+}
+
+spec fn is_ordered(feed: Feed, bundles: [Bundle]) -> Bool {
+  bundles.get(feed.place.bundle) is some(bundle)
+    and bundle.entries.get(feed.place.slot) is some(entry)
+    and entry.edition.draws_on(feed.feeder)
 }
 
 spec fn is_sorted_by_place(entries: [Entry]) -> Bool {

@@ -28,6 +28,19 @@ pub type Edition {
         and @sections.sum() + section > @tolerance.high)
   }
 
+// Each feeder either adds its own section or is left out.
+pub spec fn Edition.is_for(self, feeders: [Feeder]) -> Bool {
+  @sections.size == feeders.size
+    and every at, section in @sections { section == 0 or section == feeders[at].thickness }
+}
+
+// They could be for the same row: a feeder that both draw on adds the same section to each.
+pub spec fn Edition.agrees_with(self, other: Edition) -> Bool {
+  @sections.size == other.sections.size and every at, section in @sections {
+    section == 0 or other.sections[at] == 0 or section == other.sections[at]
+  }
+}
+
 // The edition has the recipe's range, and a section from just the feeders that the recipe names.
 pub spec fn Recipe.describes(self, edition: Edition, feeders: [Feeder]) -> Bool {
   edition.tolerance == @tolerance

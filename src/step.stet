@@ -81,6 +81,7 @@ spec fn is_true_verdict(event: Event, book: Book, bundles: [Bundle]) -> Bool {
         and thickness == book.layers.sum()
         and book.has_defect(defect)
         and not book.is_perfect()
+        and book.layers != book.entry.edition.sections
     }
     else => false
   }
@@ -324,6 +325,11 @@ fn feed_books(
 ) {
   proved require every book in chain { not book.is_gathered() }
   proved require is_in_order(chain)
+  proved require every book in chain { faults.fit(book.entry.place, book.entry.edition) }
+  claim every feed: Feed {
+    faults.next(feed) is none or (old faults).next(feed) is not none
+  }
+
   claim (old events).is_prefix_of(events)
   claim every at in (old events).size..events.size {
     any position, book in chain {
@@ -391,6 +397,10 @@ fn feed_books(
     invariant every at in 0..done {
       chain[at].sections_from((old chain)[at].layers.size)
         == (old faults).next_drop((old chain)[at])
+    }
+
+    invariant every feed: Feed {
+      faults.next(feed) is none or (old faults).next(feed) is not none
     }
 
     invariant every feed: Feed {

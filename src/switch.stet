@@ -89,7 +89,8 @@ fn Line.can_switch(self, place: Place, edition: Edition) -> Bool {
 fn Line.reorder(edit self, place: Place, edition: Frozen<Edition>) {
   proved require @bundles.get(place.bundle) is some(bundle)
     and bundle.slots.get(place.slot) is some(none)
-  proved require edition.sections.size == @feeders.size and @is_in_time(place, edition)
+  proved require edition.is_for(@feeders) and @is_in_time(place, edition)
+  proved require @faults.fit(place, edition)
   claim @bundles[place.bundle].entries[place.slot].edition == edition
   claim @has_switched_only(place, old self)
 
