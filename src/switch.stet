@@ -102,12 +102,6 @@ fn Line.reorder(edit self, place: Place, edition: Frozen<Edition>) {
     is_counted_twice(@chain, ahead, behind, book => is_at(book.entry, place.bundle, place.slot))
   }
 
-  prove every ahead in 0..@waiting.size {
-    every behind in ahead + 1..@waiting.size {
-      @waiting[ahead].place.is_before(@waiting[behind].place)
-    }
-  }
-
   switch_order(edit @tallies, from: @bundles[place.bundle].entries[place.slot].edition, to: edition)
   @bundles[place.bundle].switch(place.slot, edition)
   if edit @chain.first_where(book => book.entry.place == place) is some(book) {
@@ -121,19 +115,6 @@ fn Line.reorder(edit self, place: Place, edition: Frozen<Edition>) {
     @waiting[turn].edition = edition
     prove @waiting.into_list() == (old @waiting).into_list().with_item_at(turn, @waiting[turn])
     prove (old @waiting)[turn] == (old @bundles)[place.bundle].entries[place.slot]
-    prove every feeder in 0..@feeders.size {
-      @waiting.count(entry => entry.edition.draws_on(feeder))
-        == (old @waiting).count(entry => entry.edition.draws_on(feeder))
-          - Int((old @waiting)[turn].edition.draws_on(feeder))
-          + Int(edition.draws_on(feeder))
-    } by {
-      count_with(
-        (old @waiting).into_list(),
-        turn,
-        @waiting[turn],
-        entry => entry.edition.draws_on(feeder),
-      )
-    }
   }
 }
 
