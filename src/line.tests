@@ -1,9 +1,16 @@
 // Compares the line with the plain model in model.tests.
 import random
-import ./model { Action, Design, Exchange, Margin, Pick, Row }
+import ./model { Action, Design, Exchange, Margin, Pick, Row, Section }
 import ./protocol { Command }
 
+const three_feeders: List<Section> = [400, 200, 200]
+
+// Returns the whole reply that the server would send.
 fn Line.answer(edit self, command: Command) -> Text {
+  @carry_out(command) catch refusal { protocol.refusal_reply(refusal) }
+}
+
+fn Line.carry_out(edit self, command: Command) -> Text {
   var events = ""
   match command {
     :feeders(feeders) => self = Line(feeders)
@@ -38,11 +45,24 @@ fn Line.step_lines(edit self) -> Text {
   events.map(event => protocol.event_line(@steps, event)).join("")
 }
 
+// Answers a command, adds a section at each stop and carries on, and leaves out the warnings.
+fn Line.answer_with_refills(edit self, command: Command) -> Text {
+  first_step = @steps
+  var reply = @answer(command)
+  while reply.cut_text("ok stopped ") is (events, some(names)) {
+    for name in names.words() { @load(name, 1) }
+    rest: Command = if command is :step(count) { :step(first_step + count - @steps) } else { :run }
+    reply = events + @answer(rest)
+  }
+
+  reply.lines().filter(line => not line.contains(" low ")).join("\n") + "\n"
+}
+
+// Gives a new line the script's commands, checks each reply, and returns the line.
 fn follow(script: [Exchange]) -> Line {
   var line = Line.empty()
   for exchange in script {
-    command = protocol.parse_command(exchange.command)
-    reply = line.answer(command) catch refusal { protocol.refusal_reply(refusal) }
+    reply = line.answer(protocol.parse_command(exchange.command))
     expect Exchange { command: exchange.command, reply, is_done: line.is_idle() } == exchange
   }
 
@@ -50,23 +70,8 @@ fn follow(script: [Exchange]) -> Line {
   line
 }
 
-const three_feeders: List<Int> = [400, 200, 200]
-
 fn widest(feeders: [Pick]) -> Design {
   Design { feeder: feeders[0], others: feeders[1..], below: :widest, above: :widest }
-}
-
-test "the line reports what the model does" (actions: List<Action>) {
-  editions: List<Action> = [:edition(widest([0, 2])), :edition(widest([1]))]
-  _ = follow(model.script(three_feeders, widest([0, 1, 2]), editions + actions))
-}
-
-test "it does so for any row of feeders, and any range" (
-  row: Row,
-  first: Design,
-  actions: List<Action>,
-) {
-  _ = follow(model.script(row.map(section => Int(section)), first, actions))
 }
 
 fn draw_design(edit rng: random.Rng) -> Design {
@@ -79,11 +84,33 @@ fn draw_design(edit rng: random.Rng) -> Design {
   }
 }
 
+fn take_digit(edit code: Int, base: Int) -> Int { replace(edit code, code / base) % base }
+
+// The commands of one of the model's jobs, which leave every hopper unlimited and look at none.
+fn without_hoppers(row: Row, first: Design, actions: [Action]) -> List<Command> {
+  script = model.script(row, first, actions)
+  commands = script.map(exchange => protocol.parse_command(exchange.command))
+  commands.filter(command => command is not :load(_, _) | :warn(_, _) | :hopper(_))
+}
+
+test "the line reports what the model does" (actions: List<Action>) {
+  editions: List<Action> = [:edition(widest([0, 2])), :edition(widest([1]))]
+  _ = follow(model.script(three_feeders, widest([0, 1, 2]), editions + actions))
+}
+
+test "it does so for any row of feeders, and any range" (
+  row: Row,
+  first: Design,
+  actions: List<Action>,
+) {
+  _ = follow(model.script(row, first, actions))
+}
+
 // Generated jobs are short, and seldom keep a chain full.
 test "it does so in a long job, on up to 64 feeders" {
   size = each(1, 2, 5, 64)
   var rng = random.new(u64(size))
-  row = List.filled_by(size, _ => 1 + rng.below(9))
+  row: List<Section> = List.filled_by(size, _ => 1 + rng.below(9))
   has_hoppers = each(false, true)
   actions = List.filled_by(460, _ => match rng.below(23) {
     0 => Action.edition(draw_design(edit rng))
@@ -113,91 +140,6 @@ test "any three faults on one copy all happen, and it's still delivered" {
   }
 }
 
-// The commands of one of the model's jobs, which leave every hopper unlimited and look at none.
-fn without_hoppers(row: Row, first: Design, actions: [Action]) -> List<Command> {
-  script = model.script(row.map(section => Int(section)), first, actions)
-  commands = script.map(exchange => protocol.parse_command(exchange.command))
-  commands.filter(command => command is not :load(_, _) | :warn(_, _) | :hopper(_))
-}
-
-// Answers a command, adds a section at each stop and carries on, and leaves out the warnings.
-fn Line.answer_with_refills(edit self, command: Command) -> Text {
-  first_step = @steps
-  var reply = @answer(command)
-  while reply.cut_text("ok stopped ") is (events, some(names)) {
-    for name in names.words() { @load(name, 1) }
-    rest: Command = if command is :step(count) { :step(first_step + count - @steps) } else { :run }
-    reply = events + @answer(rest)
-  }
-
-  reply.lines().filter(line => not line.contains(" low ")).join("\n") + "\n"
-}
-
-test "a job that's refilled at every stop gets the replies of one with unlimited hoppers" (
-  row: Row,
-  first: Design,
-  actions: List<Action>,
-) {
-  var unlimited = Line.empty(), starved = Line.empty()
-  for command in without_hoppers(row, first, actions) {
-    expected = unlimited.answer(command) catch refusal { protocol.refusal_reply(refusal) }
-    reply = starved.answer_with_refills(command) catch refusal { protocol.refusal_reply(refusal) }
-    expect reply == expected
-    if command is :feeders(feeders) {
-      for feeder in feeders {
-        starved.load(feeder.name, 0)
-        starved.warn_at(feeder.name, 0)
-      }
-    }
-  }
-}
-
-test "whenever no fault is pending, just what's needed finishes the job with nothing left" (
-  row: Row,
-  first: Design,
-  actions: List<Action>,
-) {
-  var line = Line.empty()
-  for command in without_hoppers(row, first, actions) {
-    if command is :chain | :status(_) { continue }  // These leave the line as it was last tried.
-    _ = line.answer(command) catch refusal { protocol.refusal_reply(refusal) }
-    if line.faults.count > 0 { continue }
-
-    var trial = copy line
-    for feeder in line.feeders {
-      trial.load(feeder.name, line.section_counts(feeder.name).needed)
-    }
-
-    _ = trial.answer(:run)
-    expect trial.is_idle() and trial.hoppers.all(hopper => hopper.left == 0)
-  }
-}
-
-fn Line.reply_to(edit self, request: Str) -> Text {
-  command = protocol.parse_command(request)
-  @answer(command) catch refusal { protocol.refusal_reply(refusal) }
-}
-
-// The model's script has no such switches in it, so this doesn't depend on how the model makes one.
-test "switches before the first step are as if the entries had been ordered that way" (
-  switches: List<(Pick, Pick)>,
-  later: List<Action>,
-) {
-  var ordered: List<Pick> = [0, 0, 0]
-  for (reader, edition) in switches { ordered[reader % 3] = edition % 3 }
-  start: List<Action> = [:edition(widest([0, 2])), :edition(widest([1])), :bundle(ordered)]
-
-  var line = Line.empty()
-  for exchange in model.script(three_feeders, widest([0, 1, 2]), start + later) {
-    if exchange.command.starts_with("bundle b0 ") {
-      expect line.reply_to("bundle b0 r0:e0 r1:e0 r2:e0") == "ok\n"
-      for (reader, edition) in switches { line.switch("r{reader % 3}", "e{edition % 3}") }
-    } else {
-      expect line.reply_to(exchange.command) == exchange.reply
-    }
-  }
-}
-
 // Generated jobs seldom switch a copy twice while it's on the chain, with a fault on either side.
 test "the line follows the model through any two switches of a copy, at any steps" {
   set_time_limit(120s)
@@ -215,4 +157,60 @@ test "the line follows the model through any two switches of a copy, at any step
   }
 }
 
-fn take_digit(edit code: Int, base: Int) -> Int { replace(edit code, code / base) % base }
+test "a job that's refilled at every stop gets the replies of one with unlimited hoppers" (
+  row: Row,
+  first: Design,
+  actions: List<Action>,
+) {
+  var unlimited = Line.empty(), starved = Line.empty()
+  for command in without_hoppers(row, first, actions) {
+    expect starved.answer_with_refills(command) == unlimited.answer(command)
+    if command is :feeders(feeders) {
+      for feeder in feeders {
+        starved.load(feeder.name, 0)
+        starved.warn_at(feeder.name, 0)
+      }
+    }
+  }
+}
+
+test "whenever no fault is pending, just what's needed finishes the job with nothing left" (
+  row: Row,
+  first: Design,
+  actions: List<Action>,
+) {
+  var line = Line.empty()
+  for command in without_hoppers(row, first, actions) {
+    if command is :chain | :status(_) { continue }  // These leave the line as it was last tried.
+    _ = line.answer(command)
+    if line.faults.count > 0 { continue }
+
+    var trial = copy line
+    for feeder in line.feeders {
+      trial.load(feeder.name, line.section_counts(feeder.name).needed)
+    }
+
+    _ = trial.answer(:run)
+    expect trial.is_idle() and trial.hoppers.all(hopper => hopper.left == 0)
+  }
+}
+
+// The model's script has no such switches in it, so this doesn't depend on how the model makes one.
+test "switches before the first step are as if the entries had been ordered that way" (
+  switches: List<(Pick, Pick)>,
+  later: List<Action>,
+) {
+  var ordered: List<Pick> = [0, 0, 0]
+  for (reader, edition) in switches { ordered[reader % 3] = edition % 3 }
+  start: List<Action> = [:edition(widest([0, 2])), :edition(widest([1])), :bundle(ordered)]
+
+  var line = Line.empty()
+  for exchange in model.script(three_feeders, widest([0, 1, 2]), start + later) {
+    if exchange.command.starts_with("bundle b0 ") {
+      expect line.answer(protocol.parse_command("bundle b0 r0:e0 r1:e0 r2:e0")) == "ok\n"
+      for (reader, edition) in switches { line.switch("r{reader % 3}", "e{edition % 3}") }
+    } else {
+      expect line.answer(protocol.parse_command(exchange.command)) == exchange.reply
+    }
+  }
+}

@@ -168,7 +168,7 @@ test "clients that run at once each have their own line" with scenarios {
 
 test "the server replies as the model does" (row: Row, first: Design, actions: List<Action>)
     with scenarios {
-  script = model.script(row.map(section => Int(section)), first, actions)
+  script = model.script(row, first, actions)
   with_server(() => {
     for batch in script.chunks(100) {
       commands = batch.map(exchange => "{exchange.command}\n").join("")
@@ -190,7 +190,7 @@ test "a mistyped line after each command of a job changes no other reply" (
   actions: List<Action>,
   noise: List<List<u8>>,
 ) with scenarios {
-  script = model.script(row.map(section => Int(section)), first, actions)
+  script = model.script(row, first, actions)
   with_server(() => {
     for batch in script.chunks(100) {
       var lines = List<u8>(), replies = ""
@@ -224,7 +224,7 @@ test "lines that are too long, anywhere in a job, change no other reply" (
   actions: List<Action>,
   overlong: OverlongLines,
 ) with scenarios {
-  script = model.script(row.map(section => Int(section)), first, actions)
+  script = model.script(row, first, actions)
   var lines = List<u8>(), replies = ""
   for at, exchange in script {
     lines.extend("{exchange.command}\n")
@@ -248,7 +248,7 @@ test "a byte order mark in front of a line changes no reply" (
   noise: List<List<u8>>,
   noise_at: Pick,
 ) with scenarios {
-  script = model.script(row.map(section => Int(section)), first, actions)
+  script = model.script(row, first, actions)
   commands = script.map(exchange => copy exchange.command.bytes)
   others = noise.map(bytes => bytes.filter(byte => byte != '\n'))
   at = noise_at % script.size

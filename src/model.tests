@@ -5,7 +5,7 @@ import ./book { Fault }
 // A command, the reply to it, and whether every bundle has closed by then.
 pub data Exchange { command: Text, reply: Text, is_done: Bool = true }
 
-type Section = Int where 1 <= it <= 10_000
+pub type Section = Int where 1 <= it <= 10_000
 pub type Row = List<Section> where 1 <= it.size <= 6
 
 type Few = Int where 0 <= it < 3
@@ -47,7 +47,7 @@ data Attempt {
 }
 
 type Model {
-  row: List<Int>,  // each feeder's thickness
+  row: List<Section>,  // each feeder's thickness
   hooks: List<Attempt?>,
   left: Map<Int, Int> = Map(),  // for each feeder that has been loaded
   levels: Map<Int, Int> = Map(),
@@ -62,7 +62,7 @@ type Model {
 
 // Loads a row of feeders and a first edition, takes the actions, and runs the job to its end,
 // adding one section at each stop. After each action it looks at the chain, bundles and hoppers.
-pub fn script(row: [Int], first: Design, actions: [Action]) -> List<Exchange> {
+pub fn script(row: [Section], first: Design, actions: [Action]) -> List<Exchange> {
   var model = Model { row, hooks: List.filled(row.size, none) }
   feeders = List.filled_by(row.size, at => "f{at}:{row[at]}")
   var exchanges: List<Exchange> = [
@@ -142,7 +142,7 @@ fn Model.report(edit self, command: Str, last_line: Str) -> Exchange {
 
 fn Model.add_edition(edit self, design: Design) -> Exchange {
   feeders = Set.of(([design.feeder] + design.others).map(pick => pick % @row.size)).keys()
-  sections = feeders.map(feeder => @row[feeder])
+  sections = feeders.map(feeder => Int(@row[feeder]))
   widest = (sections.min() else panic("a design has a feeder")) - 1
   low = sections.sum() - design.below.out_of(widest)
   high = sections.sum() + design.above.out_of(widest)
