@@ -3,54 +3,53 @@ import tasks
 import server/scenarios { checkpoint, send_sigterm, wait, write_bytes, write_bytes_until }
 import ./model { Action, Design, Pick, Row }
 
-const feeders = "feeders news:400 north:200 south:300 cover:150\n"
+const feeders = "feeders news:400 north:200 south:300 cover:150"
 
 fn with_server(scenario: fn()) {
   scenarios.run(main, settings: ["--listen", "127.0.0.1:8090"], scenario)
 }
 
-// Sends text on the named connection, which stays open, and returns what arrives within a second.
-fn send(connection: Str, text: Str) -> Text {
-  write_bytes(connection, text, 1s).bytes().utf8_lossy()
+// Sends a command and checks its whole reply. A slash in `reply` stands for a line break.
+fn ask(command: Str, reply: Str = "ok", client: Str = "a") {
+  expect (command, send("{command}\n", client)) == (command, "{reply.replace(" / ", "\n")}\n")
 }
 
-// Sends a command that has to succeed, and returns the lines that come before its `ok`.
-fn report(connection: Str, command: Str) -> Text {
-  reply = send(connection, "{command}\n")
-  (reply.strip_suffix("ok\n") else panic("{command} got {reply}")).trim_end()
+// Returns what arrives within a second. It's for anything but one whole line of text.
+fn send(bytes: [u8], client: Str = "a") -> Text {
+  write_bytes(client, bytes, 1s).bytes().utf8_lossy()
 }
 
 // Loads the feeders, and two editions that are 750 and 850 thick.
-fn make_ready(connection: Str) {
-  expect send(connection, feeders) == "ok\n"
-  expect send(connection, "edition n 700 800 news north cover\n") == "ok\n"
-  expect send(connection, "edition s 800 990 news south cover\n") == "ok\n"
+fn make_ready() {
+  ask(feeders)
+  ask("edition n 700 800 news north cover")
+  ask("edition s 800 990 news south cover")
 }
 
 test "feeders are loaded, and a mistake leaves the connection open" with scenarios {
   with_server(() => {
-    expect send("a", "feeders\n") == "error usage feeders FEEDER:THICKNESS...\n"
-    expect send("a", "feeders news\n") == "error usage feeders FEEDER:THICKNESS...\n"
-    expect send("a", "feeders news:1 news:2\n") == "error duplicate feeder news\n"
+    ask("feeders", "error usage feeders FEEDER:THICKNESS...")
+    ask("feeders news", "error usage feeders FEEDER:THICKNESS...")
+    ask("feeders news:1 news:2", "error duplicate feeder news")
     for thickness in ["", "0", "-1", "1.5", "1000001", "99999999999999999999"] {
-      expect send("a", "feeders news:{thickness}\n") == "error bad-number use 1 to 1000000\n"
+      ask("feeders news:{thickness}", "error bad-number use 1 to 1000000")
     }
 
     for name in ["", "né", "a/b", "n23456789012345678901234567890123"] {
-      expect send("a", "feeders {name}:1\n") == "error bad-name use 1 to 32 of A-Z a-z 0-9 - _ .\n"
+      ask("feeders {name}:1", "error bad-name use 1 to 32 of A-Z a-z 0-9 - _ .")
     }
 
     row = List.filled_by(65, i => "f{i}:1000000")
-    expect send("a", "feeders {row.join(" ")}\n") == "error quota feeder 64\n"
-    expect send("a", "\r\n  feeders {row[..64].join("  ")}\r\n") == "ok\n"
+    ask("feeders {row.join(" ")}", "error quota feeder 64")
+    expect send("\r\n  feeders {row[..64].join("  ")}\r\n") == "ok\n"
   })
 }
 
 test "the longest name and the longest line are accepted" with scenarios {
   with_server(() => {
-    expect send("a", "feeders {"Az09-_.".pad_end(32, 'x')}:1\n") == "ok\n"
-    expect send("a", "{"chain".pad_end(64 << 10)}\n") == "ok\n"
-    expect send("a", "{"chain".pad_end((64 << 10) + 1)}\n") == "error line-too-long\n"
+    ask("feeders {"Az09-_.".pad_end(32, 'x')}:1")
+    ask("chain".pad_end(64 << 10))
+    ask("chain".pad_end((64 << 10) + 1), "error line-too-long")
   })
 }
 
@@ -69,95 +68,105 @@ test "a command with a word too many is refused, and does nothing" with scenario
     ("hopper news cover", "hopper FEEDER"),
   )
   with_server(() => {
-    make_ready("a")
-    expect send("a", "bundle leeds ann:n\n{command}\n") == "ok\nerror usage {usage}\n"
-    expect report("a", "run") == "1 started ann leeds\n5 stitched ann leeds 750\n5 closed leeds ann"
+    make_ready()
+    ask("bundle leeds ann:n")
+    ask(command, "error usage {usage}")
+    ask("run", "1 started ann leeds / 5 stitched ann leeds 750 / 5 closed leeds ann / ok")
   })
 }
 
 test "an edition needs a new name and known feeders" with scenarios {
   with_server(() => {
-    expect send("a", "edition n 400 400 news\n") == "error unknown feeder news\n"
-    expect send("a", feeders) == "ok\n"
-    expect send("a", "edition n 400 400\n") == "error usage edition EDITION MIN MAX FEEDER...\n"
-    expect send("a", "edition n 800 800 news news\n") == "error duplicate feeder news\n"
-    expect send("a", "edition n 400 400 news\n") == "ok\n"
-    expect send("a", "edition n 150 150 cover\n") == "error duplicate edition n\n"
+    ask("edition n 400 400 news", "error unknown feeder news")
+    ask(feeders)
+    ask("edition n 400 400", "error usage edition EDITION MIN MAX FEEDER...")
+    ask("edition n 800 800 news news", "error duplicate feeder news")
+    ask("edition n 400 400 news")
+    ask("edition n 150 150 cover", "error duplicate edition n")
   })
 }
 
 test "a range has to pass a perfect copy, and catch any one miss or double" with scenarios {
   with_server(() => {
-    expect send("a", feeders) == "ok\n"
-    expect send("a", "edition n 751 800 news north cover\n") == "error range-excludes 750\n"
-    expect send("a", "edition n 700 749 news north cover\n") == "error range-excludes 750\n"
-    expect send("a", "edition n 800 700 news north cover\n") == "error range-excludes 750\n"
-    expect send("a", "edition n 600 750 news north cover\n") == "error range-too-wide cover\n"
-    expect send("a", "edition n 750 900 news north cover\n") == "error range-too-wide cover\n"
-    expect send("a", "edition n 601 899 cover north news\n") == "ok\n"
+    ask(feeders)
+    ask("edition n 751 800 news north cover", "error range-excludes 750")
+    ask("edition n 700 749 news north cover", "error range-excludes 750")
+    ask("edition n 800 700 news north cover", "error range-excludes 750")
+    ask("edition n 600 750 news north cover", "error range-too-wide cover")
+    ask("edition n 750 900 news north cover", "error range-too-wide cover")
+    ask("edition n 601 899 cover north news")
   })
 }
 
 test "a bundle is taken whole or not at all" with scenarios {
   with_server(() => {
-    make_ready("a")
-    expect send("a", "bundle leeds\n") == "error usage bundle BUNDLE ENTRY:EDITION...\n"
-    expect send("a", "bundle leeds ann\n") == "error usage bundle BUNDLE ENTRY:EDITION...\n"
-    expect send("a", "bundle leeds ann:n bob:west\n") == "error unknown edition west\n"
-    expect send("a", "bundle leeds ann:n ann:s\n") == "error duplicate entry ann\n"
-    expect send("a", "bundle leeds ann:n bob:s\n") == "ok\n"
-    expect send("a", "bundle leeds cy:n\n") == "error duplicate bundle leeds\n"
-    expect send("a", "bundle york cy:n bob:n\n") == "error duplicate entry bob\n"
-    expect send("a", "bundle york cy:n\n") == "ok\n"
+    make_ready()
+    ask("bundle leeds", "error usage bundle BUNDLE ENTRY:EDITION...")
+    ask("bundle leeds ann", "error usage bundle BUNDLE ENTRY:EDITION...")
+    ask("bundle leeds ann:n bob:west", "error unknown edition west")
+    ask("bundle leeds ann:n ann:s", "error duplicate entry ann")
+    ask("bundle leeds ann:n bob:s")
+    ask("bundle leeds cy:n", "error duplicate bundle leeds")
+    ask("bundle york cy:n bob:n", "error duplicate entry bob")
+    ask("bundle york cy:n")
   })
 }
 
 test "copies move on one feeder at each step, and their bundles close" with scenarios {
   with_server(() => {
-    make_ready("a")
-    expect send("a", "bundle leeds ann:n bob:s\nbundle york cy:s\n") == "ok\nok\n"
-    expect report("a", "step") == "1 started ann leeds"
-    expect report("a", "step 3") == "2 started bob leeds\n3 started cy york"
-    expect report("a", "run") == """
-      5 stitched ann leeds 750
-      6 stitched bob leeds 850
-      6 closed leeds ann bob
-      7 stitched cy york 850
-      7 closed york cy
+    make_ready()
+    ask("bundle leeds ann:n bob:s")
+    ask("bundle york cy:s")
+    ask("step", "1 started ann leeds / ok")
+    ask("step 3", "2 started bob leeds / 3 started cy york / ok")
+    ask(
+      "run",
       """
-    expect report("a", "run") == ""
-    expect report("a", "step 2") == ""
-    expect send("a", "step 0\n") == "error bad-number use 1 to 1000000\n"
-    expect send("a", "bundle hull di:n\nstep\n") == "ok\n10 started di hull\nok\n"
+        5 stitched ann leeds 750
+        6 stitched bob leeds 850
+        6 closed leeds ann bob
+        7 stitched cy york 850
+        7 closed york cy
+        ok
+        """,
+    )
+    ask("run")
+    ask("step 2")
+    ask("step 0", "error bad-number use 1 to 1000000")
+    ask("bundle hull di:n")
+    ask("step", "10 started di hull / ok")
   })
 }
 
 test "new feeders begin a new job, once the last is done" with scenarios {
   with_server(() => {
-    make_ready("a")
-    expect send("a", "bundle leeds ann:n\nfeeders all:900\n") == "ok\nerror busy\n"
-    _ = report("a", "step")
-    expect send("a", "feeders all:900\n") == "error busy\n"
-    _ = report("a", "run")
-    expect send("a", "feeders all:900\nbundle leeds ann:n\n") == "ok\nerror unknown edition n\n"
-    expect send("a", "edition n 900 900 all\nbundle leeds ann:n\n") == "ok\nok\n"
-    expect report("a", "run") == "1 started ann leeds\n2 stitched ann leeds 900\n2 closed leeds ann"
+    make_ready()
+    ask("bundle leeds ann:n")
+    ask("feeders all:900", "error busy")
+    ask("step", "1 started ann leeds / ok")
+    ask("feeders all:900", "error busy")
+    ask("run", "5 stitched ann leeds 750 / 5 closed leeds ann / ok")
+    ask("feeders all:900")
+    ask("bundle leeds ann:n", "error unknown edition n")
+    ask("edition n 900 900 all")
+    ask("bundle leeds ann:n")
+    ask("run", "1 started ann leeds / 2 stitched ann leeds 900 / 2 closed leeds ann / ok")
   })
 }
 
 test "feeders that are refused leave the last job in place" with scenarios {
   with_server(() => {
-    make_ready("a")
-    expect send("a", "feeders all:1 all:2\n") == "error duplicate feeder all\n"
-    expect send("a", "bundle leeds ann:n\n") == "ok\n"
-    expect report("a", "run").contains("5 stitched ann leeds 750")
+    make_ready()
+    ask("feeders all:1 all:2", "error duplicate feeder all")
+    ask("bundle leeds ann:n")
+    ask("run", "1 started ann leeds / 5 stitched ann leeds 750 / 5 closed leeds ann / ok")
   })
 }
 
 test "clients that run at once each have their own line" with scenarios {
   with_server(() => {
     replies = simulate(only: [], () => tasks.map_index(3, i => {
-      send("client-{i}", "feeders all:90{i}\nedition n 900 902 all\nbundle b ann:n\nrun\n")
+      send("feeders all:90{i}\nedition n 900 902 all\nbundle b ann:n\nrun\n", "client-{i}")
     }))
 
     for i, reply in replies {
@@ -172,7 +181,7 @@ test "the server replies as the model does" (row: Row, first: Design, actions: L
   with_server(() => {
     for batch in script.chunks(100) {
       commands = batch.map(exchange => "{exchange.command}\n").join("")
-      expect send("a", commands) == batch.map(exchange => exchange.reply).join("")
+      expect send(commands) == batch.map(exchange => exchange.reply).join("")
     }
   })
 }
@@ -200,7 +209,7 @@ test "a mistyped line after each command of a job changes no other reply" (
         replies.add("{exchange.reply}error unknown-command\n")
       }
 
-      expect write_bytes("a", lines, 1s).bytes().utf8_lossy() == replies
+      expect send(lines) == replies
     }
   })
 }
@@ -235,9 +244,7 @@ test "lines that are too long, anywhere in a job, change no other reply" (
     }
   }
 
-  with_server(() => {
-    expect write_bytes("a", lines, 1s).bytes().utf8_lossy() == replies
-  })
+  with_server(() => { expect send(lines) == replies })
 }
 
 // The second client sends the same lines as the first, each with a mark in front of it.
@@ -263,90 +270,126 @@ test "a byte order mark in front of a line changes no reply" (
 
 test "a missed copy is remade ahead of the list, and its bundle waits for it" with scenarios {
   with_server(() => {
-    make_ready("a")
-    expect send("a", "bundle leeds ann:n bob:s\nbundle york cy:s\n") == "ok\nok\n"
-    expect send("a", "bundle hull di:n ed:n\nmiss ann north\n") == "ok\nok\n"
-    expect report("a", "run") == """
-      1 started ann leeds
-      2 started bob leeds
-      2 missed ann leeds north
-      3 started cy york
-      4 started di hull
-      5 ejected ann leeds 400 incomplete
-      5 restarted ann leeds
-      6 stitched bob leeds 850
-      6 started ed hull
-      7 stitched cy york 850
-      7 closed york cy
-      8 stitched di hull 750
-      9 stitched ann leeds 750
-      9 closed leeds ann bob
-      10 stitched ed hull 750
-      10 closed hull di ed
+    make_ready()
+    ask("bundle leeds ann:n bob:s")
+    ask("bundle york cy:s")
+    ask("bundle hull di:n ed:n")
+    ask("miss ann north")
+    ask(
+      "run",
       """
+        1 started ann leeds
+        2 started bob leeds
+        2 missed ann leeds north
+        3 started cy york
+        4 started di hull
+        5 ejected ann leeds 400 incomplete
+        5 restarted ann leeds
+        6 stitched bob leeds 850
+        6 started ed hull
+        7 stitched cy york 850
+        7 closed york cy
+        8 stitched di hull 750
+        9 stitched ann leeds 750
+        9 closed leeds ann bob
+        10 stitched ed hull 750
+        10 closed hull di ed
+        ok
+        """,
+    )
   })
 }
 
 // Ann's copy is 950 thick with the double, which would pass as the southern edition.
 test "a copy is judged by its own edition's range, and a remake can fail too" with scenarios {
   with_server(() => {
-    make_ready("a")
-    expect send("a", "bundle leeds ann:n\n") == "ok\n"
-    expect send("a", "double ann north\nsilent-miss ann cover\n") == "ok\nok\n"
-    expect report("a", "run") == """
-      1 started ann leeds
-      5 ejected ann leeds 950 thick
-      5 restarted ann leeds
-      9 ejected ann leeds 600 thin
-      9 restarted ann leeds
-      13 stitched ann leeds 750
-      13 closed leeds ann
+    make_ready()
+    ask("bundle leeds ann:n")
+    ask("double ann north")
+    ask("silent-miss ann cover")
+    ask(
+      "run",
       """
+        1 started ann leeds
+        5 ejected ann leeds 950 thick
+        5 restarted ann leeds
+        9 ejected ann leeds 600 thin
+        9 restarted ann leeds
+        13 stitched ann leeds 750
+        13 closed leeds ann
+        ok
+        """,
+    )
   })
 }
 
 test "a fault that might never happen is refused" with scenarios {
   with_server(() => {
-    make_ready("a")
-    expect send("a", "bundle leeds ann:n\n") == "ok\n"
-    expect send("a", "silent-miss ann\n") == "error usage silent-miss ENTRY FEEDER\n"
-    expect send("a", "miss bob news\n") == "error unknown entry bob\n"
-    expect send("a", "miss ann sport\n") == "error unknown feeder sport\n"
-    expect send("a", "miss ann south\n") == "error not-in-edition south\n"
-    _ = report("a", "step")
-    expect send("a", "miss ann news\n") == "error too-late ann\n"
-    expect send("a", "double ann north\nstep\n") == "ok\nok\n"
+    make_ready()
+    ask("bundle leeds ann:n")
+    ask("silent-miss ann", "error usage silent-miss ENTRY FEEDER")
+    ask("miss bob news", "error unknown entry bob")
+    ask("miss ann sport", "error unknown feeder sport")
+    ask("miss ann south", "error not-in-edition south")
+    ask("step", "1 started ann leeds / ok")
+    ask("miss ann news", "error too-late ann")
+    ask("double ann north")
+    ask("step")
 
     // The copy is now spoiled, so its remake will come to the first feeder.
-    expect send("a", "miss ann news\n") == "ok\n"
-    expect report("a", "run").contains("9 ejected ann leeds 0 incomplete")
-    expect send("a", "miss ann cover\n") == "error too-late ann\n"
+    ask("miss ann news")
+    ask(
+      "run",
+      """
+        5 ejected ann leeds 950 thick
+        5 restarted ann leeds
+        5 missed ann leeds news
+        9 ejected ann leeds 0 incomplete
+        9 restarted ann leeds
+        13 stitched ann leeds 750
+        13 closed leeds ann
+        ok
+        """,
+    )
+    ask("miss ann cover", "error too-late ann")
   })
 }
 
 test "a caller can look at the chain, and at what a bundle still needs" with scenarios {
   with_server(() => {
-    make_ready("a")
-    expect send("a", "chain\nstatus leeds\n") == "ok\nerror unknown bundle leeds\n"
-    expect send("a", "bundle leeds ann:n bob:s\nmiss ann north\n") == "ok\nok\n"
-    _ = report("a", "step 4")
-    expect send("a", "chain\n") == "ok ann:cover:400 bob:south:700\n"
-    expect send("a", "status leeds\n") == "ok open ann bob\n"
-    _ = report("a", "step 2")
-    expect send("a", "chain\nstatus leeds\n") == "ok ann:north:600\nok open ann\n"
-    _ = report("a", "run")
-    expect send("a", "chain\nstatus leeds\n") == "ok\nok closed\n"
+    make_ready()
+    ask("chain")
+    ask("status leeds", "error unknown bundle leeds")
+    ask("bundle leeds ann:n bob:s")
+    ask("miss ann north")
+    ask("step 4", "1 started ann leeds / 2 started bob leeds / 2 missed ann leeds north / ok")
+    ask("chain", "ok ann:cover:400 bob:south:700")
+    ask("status leeds", "ok open ann bob")
+    ask(
+      "step 2",
+      """
+        5 ejected ann leeds 400 incomplete
+        5 restarted ann leeds
+        6 stitched bob leeds 850
+        ok
+        """,
+    )
+    ask("chain", "ok ann:north:600")
+    ask("status leeds", "ok open ann")
+    ask("run", "9 stitched ann leeds 750 / 9 closed leeds ann bob / ok")
+    ask("chain")
+    ask("status leeds", "ok closed")
   })
 }
 
 test "only a client with a job may be silent for an hour" with scenarios {
   with_server(() => {
-    make_ready("a")
-    expect send("b", "chain\n") == "ok\n"
+    make_ready()
+    ask("chain", client: "b")
     wait(2m)
     expect write_bytes("b", "", 1s).is_closed()
     wait(57m)
-    expect send("a", "bundle leeds ann:n\n") == "ok\n"
+    ask("bundle leeds ann:n")
     wait(61m)
     expect write_bytes("a", "", 1s).is_closed()
   })
@@ -354,66 +397,77 @@ test "only a client with a job may be silent for an hour" with scenarios {
 
 test "any client may be silent for a minute, even partway through a line" with scenarios {
   with_server(() => {
-    expect send("a", "chain\n") == "ok\n"
+    ask("chain")
     wait(55s)
-    expect send("a", "cha") == ""
+    expect send("cha") == ""
     wait(55s)
-    expect send("a", "in\n") == "ok\n"
+    expect send("in\n") == "ok\n"
   })
 }
 
 // Loads a job whose run has far more events than a connection can hold unread.
-fn load_long_job(connection: Str) {
-  make_ready(connection)
+fn load_long_job() {
+  make_ready()
   orders = List.filled_by(1500, i => "r{i.zero_pad(31)}:n")
-  expect send(connection, "bundle {"b".repeat(32)} {orders.join(" ")}\n") == "ok\n"
+  ask("bundle {"b".repeat(32)} {orders.join(" ")}")
 }
 
 // Sends a command, and reads only the start of its reply.
-fn send_and_stop_reading(connection: Str, text: Str) -> Text {
-  write_bytes(connection, text, 0s).bytes().utf8_lossy()
-}
+fn send_and_stop_reading(text: Str) -> Text { write_bytes("a", text, 0s).bytes().utf8_lossy() }
 
 test "a job outlasts a pause partway through a command" with scenarios {
   with_server(() => {
-    make_ready("a")
-    expect send("a", "bundle leeds ann:n bo") == ""
+    make_ready()
+    expect send("bundle leeds ann:n bo") == ""
     wait(2m)
-    expect send("a", "b:s\nstatus leeds\n") == "ok\nok open ann bob\n"
+    expect send("b:s\nstatus leeds\n") == "ok\nok open ann bob\n"
   })
 }
 
 test "a job outlasts a pause partway through a reply" with scenarios {
   with_server(() => {
-    load_long_job("a")
-    expect not send_and_stop_reading("a", "run\n").ends_with("ok\n")
+    load_long_job()
+    expect not send_and_stop_reading("run\n").ends_with("ok\n")
     wait(5m)
-    expect send("a", "status {"b".repeat(32)}\n").last_bytes(13) == "ok\nok closed\n"
+    expect send("status {"b".repeat(32)}\n").last_bytes(13) == "ok\nok closed\n"
   })
 }
 
 test "a client may send a long job before it reads any reply" with scenarios {
   with_server(() => {
-    make_ready("a")
+    make_ready()
     names = List.filled_by(3000, i => i.zero_pad(32))
-    replies = send("a", names.map(name => "bundle {name} {name}:n\nrun\n").join(""))
+    replies = send(names.map(name => "bundle {name} {name}:n\nrun\n").join(""))
     expect replies.count(" closed ") == names.size
   })
 }
 
 test "a fault can be sent for a remake that a pending fault will cause" with scenarios {
   with_server(() => {
-    make_ready("a")
-    expect send("a", "bundle leeds ann:n\nsilent-miss ann north\n") == "ok\nok\n"
-    _ = report("a", "step")
-    expect send("a", "miss ann news\n") == "ok\n"
-    expect report("a", "run").contains("5 missed ann leeds news")
+    make_ready()
+    ask("bundle leeds ann:n")
+    ask("silent-miss ann north")
+    ask("step", "1 started ann leeds / ok")
+    ask("miss ann news")
+    ask(
+      "run",
+      """
+        5 ejected ann leeds 550 thin
+        5 restarted ann leeds
+        5 missed ann leeds news
+        9 ejected ann leeds 0 incomplete
+        9 restarted ann leeds
+        13 stitched ann leeds 750
+        13 closed leeds ann
+        ok
+        """,
+    )
   })
 }
 
 test "before a job, a line that isn't a command closes the connection" with scenarios {
   with_server(() => {
-    unknown = write_bytes("a", "hello\n{feeders}", 1s)
+    unknown = write_bytes("a", "hello\n{feeders}\n", 1s)
     expect unknown.bytes() == "error unknown-command\n"
     expect unknown.is_closed()
 
@@ -443,7 +497,7 @@ test "a client that speaks another protocol is told so, and gets nothing done" w
 
 test "an HTTP request begins no job, even if its method is a command" with scenarios {
   with_server(() => {
-    reply = write_bytes("a", "feeders /a:1 HTTP/1.1\r\nHost: example.com\r\n\r\n{feeders}", 1s)
+    reply = write_bytes("a", "feeders /a:1 HTTP/1.1\r\nHost: example.com\r\n\r\n{feeders}\n", 1s)
     expect reply.bytes()
       == "error bad-name use 1 to 32 of A-Z a-z 0-9 - _ .\nerror unknown-command\n"
     expect reply.is_closed()
@@ -457,77 +511,94 @@ test "only feeders that are accepted begin a job" with scenarios {
     ("step", "ok"),
   )
   with_server(() => {
-    make_ready("other")
-    expect send("a", "{command}\n") == "{reply}\n"
+    ask(feeders, client: "other")
+    ask(command, reply)
     unknown = write_bytes("a", "rnu\n", 1s)
     expect unknown.bytes() == "error unknown-command\n"
     expect unknown.is_closed()
   })
 }
 
-fn load_short_job(connection: Str) {
-  for command in ["feeders a:100 b:200", "edition e 290 310 a b", "bundle k x:e y:e"] {
-    expect send(connection, "{command}\n") == "ok\n"
-  }
+fn load_short_job() {
+  ask("feeders a:100 b:200")
+  ask("edition e 290 310 a b")
+  ask("bundle k x:e y:e")
 }
 
 test "a job outlasts a mistyped command" with scenarios {
   with_server(() => {
-    load_short_job("a")
-    expect send("a", "rnu\n") == "error unknown-command\n"
-    expect report("a", "run") == """
-      1 started x k
-      2 started y k
-      3 stitched x k 300
-      4 stitched y k 300
-      4 closed k x y
+    load_short_job()
+    ask("rnu", "error unknown-command")
+    ask(
+      "run",
       """
+        1 started x k
+        2 started y k
+        3 stitched x k 300
+        4 stitched y k 300
+        4 closed k x y
+        ok
+        """,
+    )
   })
 }
 
 test "a mistyped command leaves the chain and the pending faults alone" with scenarios {
   with_server(() => {
-    load_short_job("a")
-    expect send("a", "double x b\n") == "ok\n"
-    expect report("a", "step") == "1 started x k"
-    expect send("a", "stpe 5\n") == "error unknown-command\n"
-    expect send("a", "chain\n") == "ok x:a:100\n"
-    expect report("a", "run") == """
-      2 started y k
-      3 ejected x k 500 thick
-      3 restarted x k
-      4 stitched y k 300
-      5 stitched x k 300
-      5 closed k x y
+    load_short_job()
+    ask("double x b")
+    ask("step", "1 started x k / ok")
+    ask("stpe 5", "error unknown-command")
+    ask("chain", "ok x:a:100")
+    ask(
+      "run",
       """
+        2 started y k
+        3 ejected x k 500 thick
+        3 restarted x k
+        4 stitched y k 300
+        5 stitched x k 300
+        5 closed k x y
+        ok
+        """,
+    )
   })
 }
 
 test "each unknown command gets one error, and what's behind it is answered" with scenarios {
   with_server(() => {
-    load_short_job("a")
+    load_short_job()
     lines = concat(["RUN\n", [0xFF, 0xFE], "\nGET / HTTP/1.1\nstatus k\n"])
-    expect write_bytes("a", lines, 1s).bytes()
-      == "{"error unknown-command\n".repeat(3)}ok open x y\n"
+    expect send(lines) == "{"error unknown-command\n".repeat(3)}ok open x y\n"
   })
 }
 
 test "a job has still begun after its last bundle has closed" with scenarios {
   with_server(() => {
-    load_short_job("a")
-    _ = report("a", "run")
-    expect send("a", "help\n") == "error unknown-command\n"
-    expect send("a", "status k\n") == "ok closed\n"
-    expect send("a", "feeders c:50\n") == "ok\n"
+    load_short_job()
+    ask(
+      "run",
+      """
+        1 started x k
+        2 started y k
+        3 stitched x k 300
+        4 stitched y k 300
+        4 closed k x y
+        ok
+        """,
+    )
+    ask("help", "error unknown-command")
+    ask("status k", "ok closed")
+    ask("feeders c:50")
   })
 }
 
 test "a job has still begun after other feeders are refused" with scenarios {
   with_server(() => {
-    expect send("a", "feeders a:100\n") == "ok\n"
-    expect send("a", "feeders a:100 a:200\n") == "error duplicate feeder a\n"
-    expect send("a", "rnu\n") == "error unknown-command\n"
-    expect send("a", "edition e 100 100 a\n") == "ok\n"
+    ask("feeders a:100")
+    ask("feeders a:100 a:200", "error duplicate feeder a")
+    ask("rnu", "error unknown-command")
+    ask("edition e 100 100 a")
   })
 }
 
@@ -547,11 +618,11 @@ fn serve_one_client() -> u8 {
 
 test "a full server turns a new client away, and keeps the job that it has" with scenarios {
   scenarios.run(serve_one_client, () => {
-    make_ready("a")
+    make_ready()
     turned_away = write_bytes("b", "chain\n", 10s)
     expect turned_away.bytes() == "error server-full\n"
     expect turned_away.is_closed()
-    expect send("a", "bundle leeds ann:n\n") == "ok\n"
+    ask("bundle leeds ann:n")
   })
 }
 
@@ -561,30 +632,30 @@ test "a pause of under an hour changes no reply, wherever it comes and whoever w
     with scenarios {
   cut = each(0..=long_run.size)
   scenarios.run(serve_one_client, () => {
-    load_long_job("a")
-    unbroken = send("a", long_run)
+    load_long_job()
+    unbroken = send(long_run)
 
-    load_long_job("a")
-    before = send_and_stop_reading("a", long_run[..cut])
+    load_long_job()
+    before = send_and_stop_reading(long_run[..cut])
     wait(59m, jumps: 10)
-    expect send("b", "chain\n") == "error server-full\n"
-    expect before + send("a", long_run[cut..]) == unbroken
+    ask("chain", "error server-full", client: "b")
+    expect before + send(long_run[cut..]) == unbroken
   })
 }
 
 test "a longer pause gives up the slot, wherever it comes" with scenarios {
   scenarios.run(serve_one_client, () => {
-    load_long_job("a")
-    _ = send_and_stop_reading("a", each("", "ru", "run\n", "run".pad_end(70_000)))
+    load_long_job()
+    _ = send_and_stop_reading(each("", "ru", "run\n", "run".pad_end(70_000)))
     wait(61m)
-    expect send("b", "chain\n") == "ok\n"
+    ask("chain", client: "b")
   })
 }
 
 test "a paused client doesn't hold up a shutdown" with scenarios {
   with_server(() => {
-    load_long_job("a")
-    _ = send_and_stop_reading("a", each("ru", "run\n", "run".pad_end(70_000)))
+    load_long_job()
+    _ = send_and_stop_reading(each("ru", "run\n", "run".pad_end(70_000)))
     since = checkpoint()
     send_sigterm()
     expect since.exit_codes() == [0]
@@ -595,7 +666,7 @@ test "a paused client doesn't hold up a shutdown" with scenarios {
 
 test "a shutdown doesn't wait for an idle client" with scenarios {
   with_server(() => {
-    expect send("a", feeders) == "ok\n"
+    ask(feeders)
     since = checkpoint()
     send_sigterm()
     expect since.exit_codes() == [0]
@@ -604,14 +675,9 @@ test "a shutdown doesn't wait for an idle client" with scenarios {
   })
 }
 
-// Sends a command and checks its reply, whose lines are given with slashes between them.
-fn ask(command: Str, reply: Str = "ok") {
-  expect (command, send("a", "{command}\n")) == (command, "{reply.replace(" / ", "\n")}\n")
-}
-
 test "a stop names every feeder that's short, and the next step tries again" with scenarios {
   with_server(() => {
-    load_short_job("a")
+    load_short_job()
     ask("load a 1")
     ask("load b 0")
     ask("step", "1 started x k / ok")
@@ -626,7 +692,7 @@ test "a stop names every feeder that's short, and the next step tries again" wit
 
 test "a copy isn't ejected until its remake can start" with scenarios {
   with_server(() => {
-    load_short_job("a")
+    load_short_job()
     ask("load a 2")
     ask("silent-miss x b")
     ask("step 9", "1 started x k / 2 started y k / ok stopped a")
@@ -640,7 +706,7 @@ test "a copy isn't ejected until its remake can start" with scenarios {
 
 test "a double that waits for the remake takes two sections only then" with scenarios {
   with_server(() => {
-    load_short_job("a")
+    load_short_job()
     ask("load b 1")
     ask("silent-miss x a")
     ask("double x b")
@@ -671,13 +737,19 @@ test "only a step that takes a hopper down to its level or past it warns" with s
 
 test "an unlimited hopper's sections are counted, and it never warns" with scenarios {
   with_server(() => {
-    load_short_job("a")
+    load_short_job()
     ask("hopper a", "ok left:unlimited chain:0 stitched:0 wasted:0 needed:2")
     ask("warn a 5")
     ask(
       "run",
-      "1 started x k / 2 started y k / 3 stitched x k 300 / 4 stitched y k 300"
-        + " / 4 closed k x y / ok",
+      """
+        1 started x k
+        2 started y k
+        3 stitched x k 300
+        4 stitched y k 300
+        4 closed k x y
+        ok
+        """,
     )
     ask("hopper a", "ok left:unlimited chain:0 stitched:2 wasted:0 needed:0")
   })
@@ -685,7 +757,7 @@ test "an unlimited hopper's sections are counted, and it never warns" with scena
 
 test "an empty hopper stops the line until it's refilled" with scenarios {
   with_server(() => {
-    load_short_job("a")
+    load_short_job()
     ask("load b 1")
     ask("run", "1 started x k / 2 started y k / ok stopped b")
     ask("step 5", "ok stopped b")
@@ -700,7 +772,7 @@ test "an empty hopper stops the line until it's refilled" with scenarios {
 
 test "a double needs two sections, and wastes its whole copy" with scenarios {
   with_server(() => {
-    load_short_job("a")
+    load_short_job()
     ask("load b 1")
     ask("double x b")
     ask("run", "1 started x k / ok stopped b")
@@ -711,8 +783,14 @@ test "a double needs two sections, and wastes its whole copy" with scenarios {
     ask("hopper b", "ok left:2 chain:2 stitched:0 wasted:0 needed:2")
     ask(
       "run",
-      "3 ejected x k 500 thick / 3 restarted x k / 4 stitched y k 300 / 5 stitched x k 300"
-        + " / 5 closed k x y / ok",
+      """
+        3 ejected x k 500 thick
+        3 restarted x k
+        4 stitched y k 300
+        5 stitched x k 300
+        5 closed k x y
+        ok
+        """,
     )
     ask("hopper b", "ok left:0 chain:0 stitched:2 wasted:2 needed:0")
     ask("hopper a", "ok left:unlimited chain:0 stitched:2 wasted:1 needed:0")
@@ -721,7 +799,7 @@ test "a double needs two sections, and wastes its whole copy" with scenarios {
 
 test "a miss takes no section, and nor do the feeders that then skip the copy" with scenarios {
   with_server(() => {
-    load_short_job("a")
+    load_short_job()
     ask("load a 0")
     ask("load b 0")
     ask("miss x a")
@@ -732,8 +810,14 @@ test "a miss takes no section, and nor do the feeders that then skip the copy" w
     ask("load b 2")
     ask(
       "run",
-      "3 ejected x k 0 incomplete / 3 restarted x k / 4 stitched y k 300 / 5 stitched x k 300"
-        + " / 5 closed k x y / ok",
+      """
+        3 ejected x k 0 incomplete
+        3 restarted x k
+        4 stitched y k 300
+        5 stitched x k 300
+        5 closed k x y
+        ok
+        """,
     )
   })
 }
@@ -747,8 +831,16 @@ test "warnings come in the feeders' order, and an unused hopper stops nothing" w
     for command in ["warn b 2", "warn a 1", "load a 3", "load b 3", "load c 0"] { ask(command) }
     ask(
       "run",
-      "1 started x k / 2 started y k / 2 low a 1 / 2 low b 2 / 4 stitched x k 300"
-        + " / 5 stitched y k 300 / 5 closed k x y / ok",
+      """
+        1 started x k
+        2 started y k
+        2 low a 1
+        2 low b 2
+        4 stitched x k 300
+        5 stitched y k 300
+        5 closed k x y
+        ok
+        """,
     )
     ask("bundle m z:s")
     ask("run", "6 started z m / ok stopped c")
@@ -760,7 +852,7 @@ test "warnings come in the feeders' order, and an unused hopper stops nothing" w
 
 test "a hopper can be loaded partway through a job, and can warn again" with scenarios {
   with_server(() => {
-    load_short_job("a")
+    load_short_job()
     ask("step", "1 started x k / ok")
     ask("load a 1")
     ask("warn a 0")
@@ -769,8 +861,16 @@ test "a hopper can be loaded partway through a job, and can warn again" with sce
     ask("bundle m z:e")
     ask(
       "run",
-      "3 stitched x k 300 / 3 started z m / 3 low a 0 / 4 stitched y k 300 / 4 closed k x y"
-        + " / 5 stitched z m 300 / 5 closed m z / ok",
+      """
+        3 stitched x k 300
+        3 started z m
+        3 low a 0
+        4 stitched y k 300
+        4 closed k x y
+        5 stitched z m 300
+        5 closed m z
+        ok
+        """,
     )
     ask("hopper a", "ok left:0 chain:0 stitched:3 wasted:0 needed:0")
   })
@@ -778,7 +878,7 @@ test "a hopper can be loaded partway through a job, and can warn again" with sce
 
 test "a hopper holds a million sections, and a new job begins afresh" with scenarios {
   with_server(() => {
-    load_short_job("a")
+    load_short_job()
     ask("load a 1000000")
     ask("load a 1", "error quota section 1000000")
     ask("load q 1", "error unknown feeder q")
@@ -798,7 +898,7 @@ test "a hopper holds a million sections, and a new job begins afresh" with scena
 test "a hopper command's malformed argument is reported before its unknown feeder" with scenarios {
   has_job = each(false, true)
   with_server(() => {
-    if has_job { load_short_job("a") }
+    if has_job { load_short_job() }
     for command in ["load q 1000001", "warn a -1", "load a -1", "warn q 1000001", "load a x"] {
       ask(command, "error bad-number use 0 to 1000000")
     }
@@ -825,7 +925,14 @@ fn load_regional_job() {
 fn run_regional_job(x: Int, y: Int) {
   ask(
     "run",
-    "1 started x k / 2 started y k / 4 stitched x k {x} / 5 stitched y k {y} / 5 closed k x y / ok",
+    """
+      1 started x k
+      2 started y k
+      4 stitched x k {x}
+      5 stitched y k {y}
+      5 closed k x y
+      ok
+      """,
   )
 }
 
@@ -862,8 +969,17 @@ test "a waiting entry can be switched while others are on the chain" with scenar
     ask("chain", "ok x:b:300 y:a:100")
     ask(
       "run",
-      "3 started z m / 4 stitched x k 300 / 4 started w m / 5 stitched y k 300 / 5 closed k x y"
-        + " / 6 stitched z m 400 / 7 stitched w m 300 / 7 closed m z w / ok",
+      """
+        3 started z m
+        4 stitched x k 300
+        4 started w m
+        5 stitched y k 300
+        5 closed k x y
+        6 stitched z m 400
+        7 stitched w m 300
+        7 closed m z w
+        ok
+        """,
     )
   })
 }
@@ -889,8 +1005,16 @@ test "a switch keeps pending faults, and later ones go by the new edition" with 
     ask("miss y c", "error not-in-edition c")
     ask(
       "run",
-      "1 started x k / 2 started y k / 4 ejected x k 500 thick / 4 restarted x k"
-        + " / 5 stitched y k 300 / 7 stitched x k 400 / 7 closed k x y / ok",
+      """
+        1 started x k
+        2 started y k
+        4 ejected x k 500 thick
+        4 restarted x k
+        5 stitched y k 300
+        7 stitched x k 400
+        7 closed k x y
+        ok
+        """,
     )
   })
 }
@@ -905,9 +1029,17 @@ test "a switch is refused if a pending fault could then never happen" with scena
     ask("switch y u", "error not-in-edition a")
     ask(
       "run",
-      "1 started x k / 2 started y k / 3 missed y k b / 4 stitched x k 300"
-        + " / 5 ejected y k 200 incomplete / 5 restarted y k / 8 stitched y k 300"
-        + " / 8 closed k x y / ok",
+      """
+        1 started x k
+        2 started y k
+        3 missed y k b
+        4 stitched x k 300
+        5 ejected y k 200 incomplete
+        5 restarted y k
+        8 stitched y k 300
+        8 closed k x y
+        ok
+        """,
     )
   })
 }
@@ -991,9 +1123,18 @@ test "a spoiled copy is ejected in its old edition, and remade in the new one" w
     ask("miss x c")
     ask(
       "run",
-      "2 started y k / 4 ejected x k 400 thick / 4 restarted x k / 5 stitched y k 300"
-        + " / 6 missed x k c / 7 ejected x k 100 incomplete / 7 restarted x k"
-        + " / 10 stitched x k 400 / 10 closed k x y / ok",
+      """
+        2 started y k
+        4 ejected x k 400 thick
+        4 restarted x k
+        5 stitched y k 300
+        6 missed x k c
+        7 ejected x k 100 incomplete
+        7 restarted x k
+        10 stitched x k 400
+        10 closed k x y
+        ok
+        """,
     )
     ask("hopper b", "ok left:unlimited chain:0 stitched:1 wasted:1 needed:0")
   })
@@ -1009,8 +1150,14 @@ test "a switch can end a stop that's waiting to start a remake" with scenarios {
     ask("switch x t")
     ask(
       "run",
-      "4 ejected x k 100 incomplete / 4 restarted x k / 5 stitched y k 300 / 7 stitched x k 500"
-        + " / 7 closed k x y / ok",
+      """
+        4 ejected x k 100 incomplete
+        4 restarted x k
+        5 stitched y k 300
+        7 stitched x k 500
+        7 closed k x y
+        ok
+        """,
     )
   })
 }
@@ -1042,13 +1189,19 @@ test "a job outlasts a bundle list that's too long" with scenarios {
     load_four_editions()
     ask("bundle k x:n")
     ask("step", "1 started x k / ok")
-    expect send("a", "bundle m {orders.join(" ")}\n") == "error line-too-long\n"
+    ask("bundle m {orders.join(" ")}", "error line-too-long")
     ask("status m", "error unknown bundle m")
     ask("bundle m subscriber-000000:n")
     ask(
       "run",
-      "2 started subscriber-000000 m / 4 stitched x k 300 / 4 closed k x"
-        + " / 5 stitched subscriber-000000 m 300 / 5 closed m subscriber-000000 / ok",
+      """
+        2 started subscriber-000000 m
+        4 stitched x k 300
+        4 closed k x
+        5 stitched subscriber-000000 m 300
+        5 closed m subscriber-000000
+        ok
+        """,
     )
   })
 }
@@ -1069,7 +1222,7 @@ test "a line that's too long gets one error, and no part of it is carried out" w
     ask("bundle k x:n")
     for batch in exchanges.chunks(if is_one_write { exchanges.size } else { 1 }) {
       lines = batch.map(((line, _)) => line + ending).join("")
-      expect send("a", lines) == batch.map(((_, reply)) => reply).join("")
+      expect send(lines) == batch.map(((_, reply)) => reply).join("")
     }
   })
 }
@@ -1083,10 +1236,10 @@ test "a pause near the limit or the end of a long line changes no reply" with sc
   lines = "{"step".pad_start(size)}\r\nchain\n"
   cut = each(65535..=65542)
   with_server(() => {
-    load_short_job("a")
-    before = send("a", lines[..cut])
+    load_short_job()
+    before = send(lines[..cut])
     wait(59m, jumps: 10)
-    expect before + send("a", lines[cut..]) == reply
+    expect before + send(lines[cut..]) == reply
   })
 }
 
@@ -1121,7 +1274,7 @@ test "only one mark is ignored, and only at the very start of a line" with scena
     ask("\u{FEFF}\u{FEFF}step", "error unknown-command")
     ask("  \u{FEFF}step", "error unknown-command")
     ask("\u{FEFF}step", "1 started x k / ok")
-    expect send("a", "\u{FEFF}{"chain".pad_start(65533)}\n") == "ok x:a:100\n"
+    ask("\u{FEFF}{"chain".pad_start(65533)}", "ok x:a:100")
   })
 }
 
@@ -1140,7 +1293,13 @@ test "a switch that's too late can become possible after another fault" with sce
     ask("switch x s")
     ask(
       "run",
-      "4 ejected x k 100 incomplete / 4 restarted x k / 7 stitched x k 400 / 7 closed k x / ok",
+      """
+        4 ejected x k 100 incomplete
+        4 restarted x k
+        7 stitched x k 400
+        7 closed k x
+        ok
+        """,
     )
   })
 }
@@ -1156,7 +1315,13 @@ test "a second switch can't make a good copy of a spoiled one either" with scena
     ask("switch x n", "error too-late x")
     ask(
       "run",
-      "4 ejected x k 300 incomplete / 4 restarted x k / 7 stitched x k 500 / 7 closed k x / ok",
+      """
+        4 ejected x k 300 incomplete
+        4 restarted x k
+        7 stitched x k 500
+        7 closed k x
+        ok
+        """,
     )
   })
 }
