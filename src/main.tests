@@ -19,11 +19,27 @@ fn send(bytes: [u8], client: Str = "a") -> Text {
   write_bytes(client, bytes, 1s).bytes().utf8_lossy()
 }
 
-// Loads the feeders, and two editions that are 750 and 850 thick.
-fn make_ready() {
+// Four feeders, and editions that are 750 and 850 thick. There's no bundle yet.
+fn load_two_editions() {
   ask(feeders)
   ask("edition n 700 800 news north cover")
   ask("edition s 800 990 news south cover")
+}
+
+// Three feeders, and an edition for each choice of two or more of them. There's no bundle yet.
+fn load_four_editions() {
+  ask("feeders a:100 b:200 c:300")
+  ask("edition n 290 310 a b")
+  ask("edition s 390 410 a c")
+  ask("edition t 490 510 b c")
+  ask("edition all 590 610 a b c")
+}
+
+// Two feeders, and a bundle of two copies that use both.
+fn load_short_job() {
+  ask("feeders a:100 b:200")
+  ask("edition e 290 310 a b")
+  ask("bundle k x:e y:e")
 }
 
 test "feeders are loaded, and a mistake leaves the connection open" with scenarios {
@@ -68,7 +84,7 @@ test "a command with a word too many is refused, and does nothing" with scenario
     ("hopper news cover", "hopper FEEDER"),
   )
   with_server(() => {
-    make_ready()
+    load_two_editions()
     ask("bundle leeds ann:n")
     ask(command, "error usage {usage}")
     ask("run", "1 started ann leeds / 5 stitched ann leeds 750 / 5 closed leeds ann / ok")
@@ -100,7 +116,7 @@ test "a range has to pass a perfect copy, and catch any one miss or double" with
 
 test "a bundle is taken whole or not at all" with scenarios {
   with_server(() => {
-    make_ready()
+    load_two_editions()
     ask("bundle leeds", "error usage bundle BUNDLE ENTRY:EDITION...")
     ask("bundle leeds ann", "error usage bundle BUNDLE ENTRY:EDITION...")
     ask("bundle leeds ann:n bob:west", "error unknown edition west")
@@ -114,7 +130,7 @@ test "a bundle is taken whole or not at all" with scenarios {
 
 test "copies move on one feeder at each step, and their bundles close" with scenarios {
   with_server(() => {
-    make_ready()
+    load_two_editions()
     ask("bundle leeds ann:n bob:s")
     ask("bundle york cy:s")
     ask("step", "1 started ann leeds / ok")
@@ -140,7 +156,7 @@ test "copies move on one feeder at each step, and their bundles close" with scen
 
 test "new feeders begin a new job, once the last is done" with scenarios {
   with_server(() => {
-    make_ready()
+    load_two_editions()
     ask("bundle leeds ann:n")
     ask("feeders all:900", "error busy")
     ask("step", "1 started ann leeds / ok")
@@ -156,7 +172,7 @@ test "new feeders begin a new job, once the last is done" with scenarios {
 
 test "feeders that are refused leave the last job in place" with scenarios {
   with_server(() => {
-    make_ready()
+    load_two_editions()
     ask("feeders all:1 all:2", "error duplicate feeder all")
     ask("bundle leeds ann:n")
     ask("run", "1 started ann leeds / 5 stitched ann leeds 750 / 5 closed leeds ann / ok")
@@ -270,7 +286,7 @@ test "a byte order mark in front of a line changes no reply" (
 
 test "a missed copy is remade ahead of the list, and its bundle waits for it" with scenarios {
   with_server(() => {
-    make_ready()
+    load_two_editions()
     ask("bundle leeds ann:n bob:s")
     ask("bundle york cy:s")
     ask("bundle hull di:n ed:n")
@@ -303,7 +319,7 @@ test "a missed copy is remade ahead of the list, and its bundle waits for it" wi
 // Ann's copy is 950 thick with the double, which would pass as the southern edition.
 test "a copy is judged by its own edition's range, and a remake can fail too" with scenarios {
   with_server(() => {
-    make_ready()
+    load_two_editions()
     ask("bundle leeds ann:n")
     ask("double ann north")
     ask("silent-miss ann cover")
@@ -325,7 +341,7 @@ test "a copy is judged by its own edition's range, and a remake can fail too" wi
 
 test "a fault that might never happen is refused" with scenarios {
   with_server(() => {
-    make_ready()
+    load_two_editions()
     ask("bundle leeds ann:n")
     ask("silent-miss ann", "error usage silent-miss ENTRY FEEDER")
     ask("miss bob news", "error unknown entry bob")
@@ -357,7 +373,7 @@ test "a fault that might never happen is refused" with scenarios {
 
 test "a caller can look at the chain, and at what a bundle still needs" with scenarios {
   with_server(() => {
-    make_ready()
+    load_two_editions()
     ask("chain")
     ask("status leeds", "error unknown bundle leeds")
     ask("bundle leeds ann:n bob:s")
@@ -384,7 +400,7 @@ test "a caller can look at the chain, and at what a bundle still needs" with sce
 
 test "only a client with a job may be silent for an hour" with scenarios {
   with_server(() => {
-    make_ready()
+    load_two_editions()
     ask("chain", client: "b")
     wait(2m)
     expect write_bytes("b", "", 1s).is_closed()
@@ -405,9 +421,8 @@ test "any client may be silent for a minute, even partway through a line" with s
   })
 }
 
-// Loads a job whose run has far more events than a connection can hold unread.
-fn load_long_job() {
-  make_ready()
+// A bundle whose run has far more events than a connection can hold unread.
+fn add_long_bundle() {
   orders = List.filled_by(1500, i => "r{i.zero_pad(31)}:n")
   ask("bundle {"b".repeat(32)} {orders.join(" ")}")
 }
@@ -417,7 +432,7 @@ fn send_and_stop_reading(text: Str) -> Text { write_bytes("a", text, 0s).bytes()
 
 test "a job outlasts a pause partway through a command" with scenarios {
   with_server(() => {
-    make_ready()
+    load_two_editions()
     expect send("bundle leeds ann:n bo") == ""
     wait(2m)
     expect send("b:s\nstatus leeds\n") == "ok\nok open ann bob\n"
@@ -426,7 +441,8 @@ test "a job outlasts a pause partway through a command" with scenarios {
 
 test "a job outlasts a pause partway through a reply" with scenarios {
   with_server(() => {
-    load_long_job()
+    load_two_editions()
+    add_long_bundle()
     expect not send_and_stop_reading("run\n").ends_with("ok\n")
     wait(5m)
     expect send("status {"b".repeat(32)}\n").last_bytes(13) == "ok\nok closed\n"
@@ -435,7 +451,7 @@ test "a job outlasts a pause partway through a reply" with scenarios {
 
 test "a client may send a long job before it reads any reply" with scenarios {
   with_server(() => {
-    make_ready()
+    load_two_editions()
     names = List.filled_by(3000, i => i.zero_pad(32))
     replies = send(names.map(name => "bundle {name} {name}:n\nrun\n").join(""))
     expect replies.count(" closed ") == names.size
@@ -444,7 +460,7 @@ test "a client may send a long job before it reads any reply" with scenarios {
 
 test "a fault can be sent for a remake that a pending fault will cause" with scenarios {
   with_server(() => {
-    make_ready()
+    load_two_editions()
     ask("bundle leeds ann:n")
     ask("silent-miss ann north")
     ask("step", "1 started ann leeds / ok")
@@ -517,12 +533,6 @@ test "only feeders that are accepted begin a job" with scenarios {
     expect unknown.bytes() == "error unknown-command\n"
     expect unknown.is_closed()
   })
-}
-
-fn load_short_job() {
-  ask("feeders a:100 b:200")
-  ask("edition e 290 310 a b")
-  ask("bundle k x:e y:e")
 }
 
 test "a job outlasts a mistyped command" with scenarios {
@@ -618,7 +628,7 @@ fn serve_one_client() -> u8 {
 
 test "a full server turns a new client away, and keeps the job that it has" with scenarios {
   scenarios.run(serve_one_client, () => {
-    make_ready()
+    load_two_editions()
     turned_away = write_bytes("b", "chain\n", 10s)
     expect turned_away.bytes() == "error server-full\n"
     expect turned_away.is_closed()
@@ -632,10 +642,12 @@ test "a pause of under an hour changes no reply, wherever it comes and whoever w
     with scenarios {
   cut = each(0..=long_run.size)
   scenarios.run(serve_one_client, () => {
-    load_long_job()
+    load_two_editions()
+    add_long_bundle()
     unbroken = send(long_run)
 
-    load_long_job()
+    load_two_editions()
+    add_long_bundle()
     before = send_and_stop_reading(long_run[..cut])
     wait(59m, jumps: 10)
     ask("chain", "error server-full", client: "b")
@@ -645,7 +657,8 @@ test "a pause of under an hour changes no reply, wherever it comes and whoever w
 
 test "a longer pause gives up the slot, wherever it comes" with scenarios {
   scenarios.run(serve_one_client, () => {
-    load_long_job()
+    load_two_editions()
+    add_long_bundle()
     _ = send_and_stop_reading(each("", "ru", "run\n", "run".pad_end(70_000)))
     wait(61m)
     ask("chain", client: "b")
@@ -654,7 +667,8 @@ test "a longer pause gives up the slot, wherever it comes" with scenarios {
 
 test "a paused client doesn't hold up a shutdown" with scenarios {
   with_server(() => {
-    load_long_job()
+    load_two_editions()
+    add_long_bundle()
     _ = send_and_stop_reading(each("ru", "run\n", "run".pad_end(70_000)))
     since = checkpoint()
     send_sigterm()
@@ -824,9 +838,7 @@ test "a miss takes no section, and nor do the feeders that then skip the copy" w
 
 test "warnings come in the feeders' order, and an unused hopper stops nothing" with scenarios {
   with_server(() => {
-    ask("feeders a:100 b:200 c:300")
-    ask("edition n 290 310 a b")
-    ask("edition s 390 410 a c")
+    load_four_editions()
     ask("bundle k x:n y:n")
     for command in ["warn b 2", "warn a 1", "load a 3", "load b 3", "load c 0"] { ask(command) }
     ask(
@@ -914,15 +926,9 @@ test "a hopper command's malformed argument is reported before its unknown feede
   })
 }
 
-fn load_regional_job() {
-  ask("feeders a:100 b:200 c:300")
-  ask("edition n 290 310 a b")
-  ask("edition s 390 410 a c")
-  ask("bundle k x:n y:n")
-}
-
-// Runs that job from its start, with no faults, and checks how thick its two magazines are.
-fn run_regional_job(x: Int, y: Int) {
+// Runs the bundle `k x:… y:…` from the start, with no faults, and checks its magazines'
+// thicknesses.
+fn run_both_copies(x: Int, y: Int) {
   ask(
     "run",
     """
@@ -938,16 +944,18 @@ fn run_regional_job(x: Int, y: Int) {
 
 test "a switched entry keeps its place and its turn" with scenarios {
   with_server(() => {
-    load_regional_job()
+    load_four_editions()
+    ask("bundle k x:n y:n")
     ask("switch x s")
     ask("status k", "ok open x y")
-    run_regional_job(x: 400, y: 300)
+    run_both_copies(x: 400, y: 300)
   })
 }
 
 test "what's needed follows each switch" with scenarios {
   with_server(() => {
-    load_regional_job()
+    load_four_editions()
+    ask("bundle k x:n y:n")
     ask("switch y s")
     ask("switch y s")
     ask("hopper a", "ok left:unlimited chain:0 stitched:0 wasted:0 needed:2")
@@ -956,13 +964,14 @@ test "what's needed follows each switch" with scenarios {
     ask("switch y n")
     ask("load c 0")
     ask("hopper c", "ok left:0 chain:0 stitched:0 wasted:0 needed:0")
-    run_regional_job(x: 300, y: 300)
+    run_both_copies(x: 300, y: 300)
   })
 }
 
 test "a waiting entry can be switched while others are on the chain" with scenarios {
   with_server(() => {
-    load_regional_job()
+    load_four_editions()
+    ask("bundle k x:n y:n")
     ask("bundle m z:n w:n")
     ask("step 2", "1 started x k / 2 started y k / ok")
     ask("switch z s")
@@ -986,10 +995,10 @@ test "a waiting entry can be switched while others are on the chain" with scenar
 
 test "a switch can end a stop" with scenarios {
   with_server(() => {
-    load_regional_job()
+    load_four_editions()
+    ask("bundle k x:n y:n")
     ask("load a 1")
     ask("run", "1 started x k / ok stopped a")
-    ask("edition t 490 510 b c")
     ask("switch y t")
     ask("run", "2 started y k / 4 stitched x k 300 / 5 stitched y k 500 / 5 closed k x y / ok")
     ask("hopper a", "ok left:0 chain:0 stitched:1 wasted:0 needed:0")
@@ -998,7 +1007,8 @@ test "a switch can end a stop" with scenarios {
 
 test "a switch keeps pending faults, and later ones go by the new edition" with scenarios {
   with_server(() => {
-    load_regional_job()
+    load_four_editions()
+    ask("bundle k x:n y:n")
     ask("double x a")
     ask("switch x s")
     ask("miss x b", "error not-in-edition b")
@@ -1021,7 +1031,8 @@ test "a switch keeps pending faults, and later ones go by the new edition" with 
 
 test "a switch is refused if a pending fault could then never happen" with scenarios {
   with_server(() => {
-    load_regional_job()
+    load_four_editions()
+    ask("bundle k x:n y:n")
     ask("edition u 290 310 c")
     ask("miss y b")
     ask("double y a")
@@ -1047,10 +1058,11 @@ test "a switch is refused if a pending fault could then never happen" with scena
 test "a switch's errors come in order, and a closed bundle is too late" with scenarios {
   with_server(() => {
     ask("switch x s", "error unknown entry x")
-    load_regional_job()
+    load_four_editions()
+    ask("bundle k x:n y:n")
     ask("switch q r", "error unknown entry q")
     ask("switch x r", "error unknown edition r")
-    run_regional_job(x: 300, y: 300)
+    run_both_copies(x: 300, y: 300)
     ask("switch x s", "error too-late x")
     ask("switch x n", "error too-late x")
     ask("switch x r", "error unknown edition r")
@@ -1064,8 +1076,8 @@ test "a switch's errors come in order, and a closed bundle is too late" with sce
 
 test "a copy on the chain can be switched until it's unlike the new edition" with scenarios {
   with_server(() => {
-    load_regional_job()
-    ask("edition t 490 510 b c")
+    load_four_editions()
+    ask("bundle k x:n y:n")
     ask("step 2", "1 started x k / 2 started y k / ok")
     ask("switch x s", "error too-late x")
     ask("switch y t", "error too-late y")
@@ -1081,7 +1093,8 @@ test "a copy on the chain can be switched until it's unlike the new edition" wit
 
 test "a stitched copy in an open bundle only switches to the same sections" with scenarios {
   with_server(() => {
-    load_regional_job()
+    load_four_editions()
+    ask("bundle k x:n y:n")
     ask("edition as-thick 290 310 c")
     ask("edition twin 300 300 b a")
     ask("step 4", "1 started x k / 2 started y k / 4 stitched x k 300 / ok")
@@ -1099,9 +1112,9 @@ test "a stitched copy in an open bundle only switches to the same sections" with
 
 test "a pending fault is no help to a late switch, and is reported after too-late" with scenarios {
   with_server(() => {
-    load_regional_job()
+    load_four_editions()
+    ask("bundle k x:n y:n")
     ask("edition u 290 310 c")
-    ask("edition t 490 510 b c")
     ask("miss x b")
     ask("step", "1 started x k / ok")
     ask("switch x t", "error too-late x")
@@ -1113,7 +1126,8 @@ test "a pending fault is no help to a late switch, and is reported after too-lat
 // With its double, the first copy is 400 thick, which would pass as the new edition.
 test "a spoiled copy is ejected in its old edition, and remade in the new one" with scenarios {
   with_server(() => {
-    load_regional_job()
+    load_four_editions()
+    ask("bundle k x:n y:n")
     ask("double x a")
     ask("step", "1 started x k / ok")
     ask("switch x s")
@@ -1142,8 +1156,8 @@ test "a spoiled copy is ejected in its old edition, and remade in the new one" w
 
 test "a switch can end a stop that's waiting to start a remake" with scenarios {
   with_server(() => {
-    load_regional_job()
-    ask("edition t 490 510 b c")
+    load_four_editions()
+    ask("bundle k x:n y:n")
     ask("load a 2")
     ask("miss x b")
     ask("run", "1 started x k / 2 started y k / 2 missed x k b / ok stopped a")
@@ -1165,7 +1179,8 @@ test "a switch can end a stop that's waiting to start a remake" with scenarios {
 test "a switch can't make a good copy of one that has to be ejected" with scenarios {
   (fault, reply) = each(("miss", "1 missed x k a / ok"), ("silent-miss", "ok"))
   with_server(() => {
-    load_regional_job()
+    load_four_editions()
+    ask("bundle k x:n y:n")
     ask("edition only-b 190 210 b")
     ask("{fault} x a")
     ask("step", "1 started x k / {reply}")
@@ -1173,14 +1188,6 @@ test "a switch can't make a good copy of one that has to be ejected" with scenar
     // After a detected miss, the copy won't get its other section.
     ask("switch x only-b", if fault == "miss" { "ok" } else { "error too-late x" })
   })
-}
-
-fn load_four_editions() {
-  ask("feeders a:100 b:200 c:300")
-  ask("edition n 290 310 a b")
-  ask("edition s 390 410 a c")
-  ask("edition t 490 510 b c")
-  ask("edition all 590 610 a b c")
 }
 
 test "a job outlasts a bundle list that's too long" with scenarios {
