@@ -176,6 +176,32 @@ test "warnings come in the feeders' order, and an unused hopper stops nothing" w
   })
 }
 
+test "a step reports its gauging, its start, its misses and then its warnings" with scenarios {
+  with_server(() => {
+    load_four_editions()
+    ask("bundle k w:all")
+    ask("bundle m x:all y:all z:all")
+    ask("miss x c")
+    ask("miss z a")
+    ask("load b 3")
+    ask("warn b 0")
+    ask("step 3", "1 started w k / 2 started x m / 3 started y m / ok")
+    ask(
+      "step",
+      """
+        4 stitched w k 600
+        4 closed k w
+        4 started z m
+        4 missed x m c
+        4 missed z m a
+        4 low b 0
+        ok
+        """,
+    )
+    ask("chain", "ok x:c:300 y:b:300 z:a:0")
+  })
+}
+
 test "a hopper can be loaded partway through a job, and can warn again" with scenarios {
   with_server(() => {
     load_short_job()

@@ -2,7 +2,7 @@
 import server/scenarios
 import ../main { with_server }
 import ../model { Action, Design, Row }
-import ./client { ask, four_feeders, load_two_editions, send }
+import ./client { ask, four_feeders, load_four_editions, load_two_editions, send }
 
 test "feeders are loaded, and a mistake leaves the connection open" with scenarios {
   with_server(() => {
@@ -60,6 +60,25 @@ test "a bundle is taken whole or not at all" with scenarios {
   })
 }
 
+test "a command with several mistakes is refused for one of them, and always the same"
+    with scenarios {
+  with_server(() => {
+    load_four_editions()
+    ask("bundle k x:n")
+    ask("edition n 1 1 q q", "error duplicate edition n")
+    ask("edition u 1 1 q q", "error duplicate feeder q")
+    ask("edition u 1 1 a q", "error unknown feeder q")
+    ask("edition u 1 1000 c b", "error range-too-wide b")
+    ask("bundle k x:q", "error duplicate bundle k")
+    ask("bundle m y:q z:n z:n", "error duplicate entry z")
+    ask("bundle m y:q x:n", "error unknown edition q")
+    ask("bundle m x:q", "error duplicate entry x")
+    ask("miss y q", "error unknown entry y")
+    ask("feeders a:1 a:1", "error busy")
+    ask("feeders a:0", "error bad-number use 1 to 1000000")
+  })
+}
+
 test "copies move on one feeder at each step, and their bundles close" with scenarios {
   with_server(() => {
     load_two_editions()
@@ -110,6 +129,20 @@ test "a caller can look at the chain, and at what a bundle still needs" with sce
     ask("run", "9 stitched ann leeds 750 / 9 closed leeds ann bob / ok")
     ask("chain")
     ask("status leeds", "ok closed")
+  })
+}
+
+test "an empty chain's steps are counted, but not those before the job" with scenarios {
+  with_server(() => {
+    ask("step 5")
+    ask("run")
+    ask("chain")
+    ask("status k", "error unknown bundle k")
+    ask("feeders a:100")
+    ask("step 2")
+    ask("edition n 100 100 a")
+    ask("bundle k x:n")
+    ask("run", "3 started x k / 4 stitched x k 100 / 4 closed k x / ok")
   })
 }
 

@@ -86,6 +86,16 @@ test "a line that's too long gets one error, and no part of it is carried out" w
   })
 }
 
+test "a line that's too long gets its error before it has ended" with scenarios {
+  with_server(() => {
+    load_four_editions()
+    ask("bundle k x:n")
+    expect send(" ".repeat(70_000)) == "error line-too-long\n"
+    expect send("run\n") == ""
+    ask("status k", "ok open x")
+  })
+}
+
 test "a pause near the limit or the end of a long line changes no reply" with scenarios {
   (size, reply) = each(
     (65536, "1 started x k\nok\nok x:a:100\n"),

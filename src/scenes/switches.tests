@@ -230,6 +230,22 @@ test "a spoiled copy is ejected in its old edition, and remade in the new one" w
   })
 }
 
+test "a spoiled copy that's switched still waits for its old edition's hopper" with scenarios {
+  with_server(() => {
+    load_four_editions()
+    ask("bundle k x:n")
+    ask("double x a")
+    ask("load b 0")
+    ask("run", "1 started x k / ok stopped b")
+    ask("switch x s")
+    ask("run", "ok stopped b")
+    ask("hopper b", "ok left:0 chain:0 stitched:0 wasted:0 needed:1")
+    ask("load b 1")
+    ask("run", "4 ejected x k 400 thick / 4 restarted x k / 7 stitched x k 400 / 7 closed k x / ok")
+    ask("hopper b", "ok left:0 chain:0 stitched:0 wasted:1 needed:0")
+  })
+}
+
 test "a switch can end a stop that's waiting to start a remake" with scenarios {
   with_server(() => {
     load_four_editions()

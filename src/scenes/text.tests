@@ -26,6 +26,36 @@ test "a command with a word too many is refused, and does nothing" with scenario
   })
 }
 
+test "names are case-sensitive, and things of different kinds may share one" with scenarios {
+  with_server(() => {
+    ask("feeders ok:100 OK:200")
+    ask("edition ok 100 100 ok")
+    ask("edition OK 200 200 OK")
+    ask("bundle ok ok:ok OK:OK")
+    ask(
+      "run",
+      """
+        1 started ok ok
+        2 started OK ok
+        3 stitched ok ok 100
+        4 stitched OK ok 200
+        4 closed ok ok OK
+        ok
+        """,
+    )
+    ask("bundle m ok:OK", "error duplicate entry ok")
+  })
+}
+
+test "a tab separates words, and a number may begin with zeros" with scenarios {
+  with_server(() => {
+    ask("feeders\ta:0100")
+    ask("edition n 0100 100\ta")
+    ask("bundle k x:n")
+    ask("step 002", "1 started x k / 2 stitched x k 100 / 2 closed k x / ok")
+  })
+}
+
 test "a line of nothing but marks and white space is blank" with scenarios {
   blank = each("\u{FEFF}", "\u{FEFF}\u{FEFF}", " \u{FEFF}", "\u{FEFF}\u{A0}\r")
   with_server(() => { ask("{blank}\nchain") })
