@@ -1,5 +1,5 @@
 // The machine, with the job that it's working on.
-part step, supply, switch
+part events, feeding, progress, queue, step, supply, switch
 
 import ./book { Book, Defect, Entry, Fault, Place }
 import ./bundle { Bundle, Delivery }
@@ -11,15 +11,6 @@ import ./tally { Tally, add_orders, add_stitched, add_wasted, switch_order }
 
 // An entry on a bundle's list, as a caller describes it.
 pub data Order { name: Text, edition: Text }
-
-pub type Event =
-  | started(entry: Text, bundle: Text)
-  | missed(entry: Text, bundle: Text, feeder: Text)
-  | ejected(entry: Text, bundle: Text, thickness: Int, defect: Defect)
-  | restarted(entry: Text, bundle: Text)
-  | stitched(entry: Text, bundle: Text, thickness: Int)
-  | closed(Delivery)
-  | low(feeder: Text, left: Size)
 
 // Where one feeder's sections are, and how many more the job needs if no more faults happen.
 pub data SectionCounts { left: Size?, chain: Int, stitched: Int, wasted: Int, needed: Int }
@@ -48,7 +39,7 @@ pub type Line {
   // Nothing is made that wasn't ordered.
   claim every entry in @waiting { is_listed(entry, @bundles) }
   claim every book in @chain { is_listed(book.entry, @bundles) }
-  // Entries start in the order of the lists.
+  // Entries start in the order of the lists. queue.stet says what depends on this.
   claim is_sorted_by_place(@waiting.into_list())
   claim is_ahead_of_queue(@chain, @waiting.into_list())
   // Each book is at a feeder of its own, and they're in the order of the feeders.
@@ -131,25 +122,6 @@ spec fn is_ordered(feed: Feed, bundles: [Bundle]) -> Bool {
   bundles.get(feed.place.bundle) is some(bundle)
     and bundle.entries.get(feed.place.slot) is some(entry)
     and entry.edition.draws_on(feed.feeder)
-}
-
-spec fn is_sorted_by_place(entries: [Entry]) -> Bool {
-  opaque
-  every ahead in 0..entries.size {
-    every behind in ahead + 1..entries.size {
-      entries[ahead].place.is_before(entries[behind].place)
-    }
-  }
-}
-
-// Once the gauge has been cleared partway through a step, the first in the queue may be a remake.
-spec fn is_ahead_of_queue(chain: [Book], waiting: [Entry]) -> Bool {
-  opaque
-  every book in chain {
-    every turn, entry in waiting {
-      book.entry.place.is_before(entry.place) or (turn == 0 and not chain[0].is_gathered())
-    }
-  }
 }
 
 // A line that has no feeders yet, and so can make nothing.

@@ -1,0 +1,51 @@
+// The queue of waiting entries is always sorted by place. The binary search in `Line.switch`
+// depends on that, and the Line claims it. Only a remake could upset it, by going to the front, so
+// the Line also claims that every book on the chain has an earlier place than those in the queue.
+part of line
+
+spec fn is_sorted_by_place(entries: [Entry]) -> Bool {
+  opaque
+  every ahead in 0..entries.size {
+    every behind in ahead + 1..entries.size {
+      entries[ahead].place.is_before(entries[behind].place)
+    }
+  }
+}
+
+// Once the gauge has been cleared partway through a step, the first in the queue may be a remake.
+spec fn is_ahead_of_queue(chain: [Book], waiting: [Entry]) -> Bool {
+  opaque
+  every book in chain {
+    every turn, entry in waiting {
+      book.entry.place.is_before(entry.place) or (turn == 0 and not chain[0].is_gathered())
+    }
+  }
+}
+
+spec fn is_before_all(started: Entry, waiting: [Entry]) -> Bool {
+  opaque
+  every entry in waiting { started.place.is_before(entry.place) }
+}
+
+// These three show that each part of a step keeps the queue in order, and behind the chain.
+proof fn remake_keeps_order(chain: [Book], waiting: [Entry]) {
+  require chain.size > 0 and chain[0].is_gathered()
+  require chain.size == 1 or not chain[1].is_gathered()
+  require is_sorted_by_place(waiting), is_ahead_of_queue(chain, waiting)
+  claim is_sorted_by_place([chain[0].entry] + waiting)
+  claim is_ahead_of_queue(chain[1..], [chain[0].entry] + waiting)
+}
+
+proof fn start_keeps_order(chain: [Book], waiting: [Entry], rest: [Entry]) {
+  require rest == waiting[min(1, waiting.size)..]
+  require is_sorted_by_place(waiting), is_ahead_of_queue(chain, waiting)
+  claim is_sorted_by_place(rest)
+  claim every book in chain { is_before_all(book.entry, rest) }
+  claim waiting.is_empty() or is_before_all(waiting[0], rest)
+}
+
+proof fn feeding_keeps_order(unfed: [Book], fed: [Book], waiting: [Entry]) {
+  require every book in unfed { is_before_all(book.entry, waiting) }
+  require fed.size == unfed.size and every at, book in fed { book.entry == unfed[at].entry }
+  claim is_ahead_of_queue(fed, waiting)
+}
