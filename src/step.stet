@@ -6,10 +6,14 @@ part of line
 pub fn Line.step(edit self) -> List<Event> {
   proved require not @is_idle()
   proved require @can_supply_step()
-  claim (old self).is_gauging_reported(result)
-  claim @has_stacked_only_gauged_book(old self)
-  claim @are_closures_reported(result, old @bundles)
+
+  // Every book moves on by one feeder, and only the one at the gauge leaves the chain.
   claim @has_advanced((old self).books_before_gauge(), (old self).next_to_start())
+  claim @has_stacked_only_gauged_book(old self)
+
+  // The events say just what happened.
+  claim (old self).is_gauging_reported(result)
+  claim @are_closures_reported(result, old @bundles)
   claim is_start_reported(
     result,
     (old self).next_to_start(),
@@ -38,9 +42,9 @@ pub fn Line.step(edit self) -> List<Event> {
   claim 0 <= @most_steps_left() < (old self).most_steps_left()
 
   @steps += 1
-  var events = @finish_leading_book()
-  is_remake = events.first() is :ejected(_, _, _, _)
-  @move_chain(is_remake, edit events)
+  var events = List<Event>()
+  has_ejected = @finish_leading_book(edit events)
+  @move_chain(is_remake: has_ejected, edit events)
   warnings = draw_from_hoppers(edit @hoppers, @chain, @feeders)
   prove @are_closures_reported(events, old @bundles)
   prove warnings.count(event => is_verdict(event)) == 0
@@ -56,41 +60,52 @@ pub fn Line.skip_steps(edit self, count: Size) {
   @steps += count
 }
 
-// Takes the leading book off the chain and gauges it, if it has passed the last feeder.
-fn Line.finish_leading_book(edit self) -> List<Event> {
-  claim (old self).is_gauging_reported(result)
+// Takes the leading book off the chain and gauges it, if it has passed the last feeder. Returns
+// whether it was ejected, in which case its entry is now first in the queue.
+fn Line.finish_leading_book(edit self, edit events: List<Event>) -> Bool {
+  proved require events.is_empty()
+  claim result == (old self).is_about_to_eject()
+
+  // The book is reported, and so is any bundle that it completes.
+  claim (old self).is_gauging_reported(events)
+  claim @are_closures_reported(events, old @bundles)
+  claim every event in events { is_verdict(event) or event is :closed(_) }
+
+  // It goes to its bundle or back to the queue, and no other book moves.
   claim @has_stacked_only_gauged_book(old self)
-  claim @are_closures_reported(result, old @bundles)
-  claim every event in result { is_verdict(event) or event is :closed(_) }
-  claim (result.first() is :ejected(_, _, _, _)) == (old self).is_about_to_eject()
   claim @chain == (old self).books_before_gauge() and @book_at_gauge() is none
   claim @waiting.first() == (old self).next_to_start()
   claim @most_steps_left()
     == (old self).most_steps_left() - Int((old self).book_at_gauge() is not none)
+
+  // Its sections are now stitched or wasted, and nothing changes for the hoppers.
   claim @has_tallied_only_gauged_book(old self)
   claim every feeder in 0..@feeders.size { @counted(feeder) == (old self).counted(feeder) }
   claim every feeder in 0..@feeders.size { @needed(feeder) == (old self).needed(feeder) }
   claim every feeder in 0..@feeders.size { @next_draw(feeder) == (old self).next_draw(feeder) }
 
-  if @chain.is_empty() or not @chain[0].is_gathered() { return [] }
+  if @chain.is_empty() or not @chain[0].is_gathered() { return false }
   book = @chain.remove(0)
   entry = book.entry
   edit bundle = @bundles[entry.place.bundle]
   match book.finish() {
     :ejected(defect) => {
-      // At most one book leaves in a step, and one can start, so a remake never has to wait.
+      // At most one book leaves in a step, and one can start, so a remake never has to wait. It
+      // still goes through the queue, since the Line claims that every entry is somewhere between
+      // calls.
       proof remake_keeps_order((old @chain), (old @waiting).into_list())
       @waiting.push_front(entry)
       prove @waiting.into_list() == [entry] + (old @waiting).into_list()
       add_wasted(edit @tallies, book)
-      [:ejected(entry.name, bundle.name, book.thickness(), defect)]
+      events.push(:ejected(entry.name, bundle.name, book.thickness(), defect))
+      true
     }
     :stitched(magazine) => {
-      var events: List<Event> = [:stitched(entry.name, bundle.name, book.thickness())]
+      events.push(:stitched(entry.name, bundle.name, book.thickness()))
       bundle.stack(magazine)
       add_stitched(edit @tallies, book)
       if bundle.delivery() is some(delivery) { events.push(:closed(delivery)) }
-      events
+      false
     }
   }
 }
@@ -99,16 +114,22 @@ fn Line.finish_leading_book(edit self) -> List<Event> {
 fn Line.move_chain(edit self, is_remake: Bool, edit events: List<Event>) {
   proved require @book_at_gauge() is none
   proved require every event in events { is_verdict(event) or event is :closed(_) }
+
+  // Every book moves on, which brings the job's end closer.
+  claim @has_advanced(old @chain, (old @waiting).first())
   claim identical(@bundles, old @bundles)
+  claim 0 <= @most_steps_left() <= (old self).most_steps_left() - @chain.size
+
+  // The start and the misses are reported, and nothing else is.
   claim (old events).is_prefix_of(events)
   claim every at in (old events).size..events.size {
     is_start(events[at]) or events[at] is :missed(_, _, _)
   }
 
-  claim @has_advanced(old @chain, (old @waiting).first())
   claim is_start_reported(events, (old @waiting).first(), is_remake, @bundles)
   claim @are_misses_reported(events, old @chain)
-  claim 0 <= @most_steps_left() <= (old self).most_steps_left() - @chain.size
+
+  // Each feeder drops what its hopper was checked for, and that's counted.
   claim every feeder in 0..@feeders.size {
     @counted(feeder) == (old self).counted(feeder) + just_dropped(@chain, feeder)
   }
@@ -127,6 +148,7 @@ fn Line.move_chain(edit self, is_remake: Bool, edit events: List<Event>) {
     @chain.push(Book(entry))
   }
 
+  // The lines around the call are only for the proof that the queue stays sorted.
   spec unfed = @chain
   prove @waiting.into_list() == (old @waiting).into_list()[min(1, (old @waiting).size)..]
   proof start_keeps_order(old @chain, (old @waiting).into_list(), @waiting.into_list())
