@@ -1,7 +1,8 @@
 // The part of a step in which the feeders drop their sections.
 part of line
 
-// This can't be given the Line, whose claims don't hold while a new book has yet to reach a feeder.
+// Takes every book past its next feeder. This can't be given the Line, whose claims don't hold
+// while a new book has yet to reach a feeder, so it has to claim all that the Line's rules need.
 fn feed_books(
   edit chain: List<Book>,
   edit faults: PendingFaults,
@@ -12,10 +13,25 @@ fn feed_books(
   proved require every book in chain { not book.is_gathered() }
   proved require is_in_order(chain)
   proved require every book in chain { faults.fit(book.entry.place, book.entry.edition) }
-  claim every feed: Feed {
-    faults.next(feed) is none or (old faults).next(feed) is not none
+
+  // Each book moves on by one feeder, which adds nothing after a detected miss.
+  claim chain.size == (old chain).size
+  claim every at, book in chain { book.has_moved_on_from((old chain)[at]) }
+
+  // No copy is forgotten or made twice, and the tallies of what was ordered stay true.
+  claim every number: Int {
+    every slot: Int {
+      chain.count(book => is_at(book.entry, number, slot))
+        == (old chain).count(book => is_at(book.entry, number, slot))
+    }
   }
 
+  claim every feeder: Int {
+    chain.count(book => book.entry.edition.draws_on(feeder))
+      == (old chain).count(book => book.entry.edition.draws_on(feeder))
+  }
+
+  // Each event that's added is for a miss that was just detected, and each such miss has one.
   claim (old events).is_prefix_of(events)
   claim every at in (old events).size..events.size {
     any position, book in chain {
@@ -30,54 +46,35 @@ fn feed_books(
     }
   }
 
-  claim chain.size == (old chain).size
+  // So no start is reported twice. This follows from those, but `move_chain`'s proof misses it.
+  claim events.count(event => is_start(event)) == (old events).count(event => is_start(event))
+
+  // The job's end comes closer, and no fault is added.
   claim steps_left(chain, faults.count, feeders.size + 1)
     <= steps_left(old chain, old faults.count, feeders.size + 1) - chain.size
-  claim every at, book in chain { book.has_moved_on_from((old chain)[at]) }
-  claim every number: Int {
-    every slot: Int {
-      chain.count(book => is_at(book.entry, number, slot))
-        == (old chain).count(book => is_at(book.entry, number, slot))
-    }
-  }
+  claim adds_no_fault(faults, old faults)
 
-  claim every feeder: Int {
-    chain.count(book => book.entry.edition.draws_on(feeder))
-      == (old chain).count(book => book.entry.edition.draws_on(feeder))
-  }
-
-  claim every feeder: Int {
-    chain.sum(book => book.sections_from(feeder))
-      == (old chain).sum(book => book.sections_from(feeder)) + just_dropped(chain, feeder)
-  }
-
-  claim every feeder: Int {
-    just_dropped(chain, feeder) == about_to_drop(old chain, old faults, feeder)
-  }
-
-  claim if old faults.count == 0 {
-    faults.count == 0 and every feeder: Int {
-      chain.sum(book => book.sections_needed(feeder))
-        == (old chain).sum(book => book.sections_needed(feeder)) - just_dropped(chain, feeder)
-    }
-  }
+  // The rules for hoppers.
+  claim are_drops_counted(chain, old chain)
+  claim are_drops_foreseen(chain, old chain, old faults)
+  claim if old faults.count == 0 { faults.count == 0 and are_drops_needed(chain, old chain) }
 
   for done, edit book in chain {
-    // The prover finds this one too, but only after a long search.
-    invariant every number: Int {
-      chain[..done].sum(fed => fed.sections_from(number)) - just_dropped(chain[..done], number)
-        == (old chain)[..done].sum(unfed => unfed.sections_from(number))
-    }
-
+    // These are the claims above, for the books that have been fed so far.
     invariant every at in 0..done { chain[at].has_moved_on_from((old chain)[at]) }
     invariant steps_left(chain[..done], faults.count, feeders.size + 1)
       <= steps_left((old chain)[..done], old faults.count, feeders.size + 1) - done
-
+    invariant adds_no_fault(faults, old faults)
+    invariant are_drops_counted(chain[..done], (old chain)[..done])
+    invariant are_drops_foreseen(chain[..done], (old chain)[..done], old faults)
     invariant if old faults.count == 0 {
-      faults.count == 0 and every number: Int {
-        chain[..done].sum(fed => fed.sections_needed(number)) + just_dropped(chain[..done], number)
-          == (old chain)[..done].sum(unfed => unfed.sections_needed(number))
-      }
+      faults.count == 0 and are_drops_needed(chain[..done], (old chain)[..done])
+    }
+
+    // Each drop could be foreseen because no book uses up a fault at a feeder behind its own.
+    invariant every feed: Feed {
+      faults.next(feed) == (old faults).next(feed)
+        or (done > 0 and feed.feeder >= (old chain)[done - 1].layers.size)
     }
 
     invariant every at in 0..done {
@@ -85,23 +82,38 @@ fn feed_books(
         == (old faults).next_drop((old chain)[at])
     }
 
-    invariant every feed: Feed {
-      faults.next(feed) is none or (old faults).next(feed) is not none
-    }
-
-    invariant every feed: Feed {
-      faults.next(feed) == (old faults).next(feed)
-        or (done > 0 and feed.feeder >= (old chain)[done - 1].layers.size)
-    }
-
-    invariant every number: Int {
-      just_dropped(chain[..done], number) == about_to_drop((old chain)[..done], old faults, number)
-    }
-
     feeder = book.next_feeder()
     if faults.feed(edit book) == :miss {
       bundle = bundles[book.entry.place.bundle]
       events.push(:missed(book.entry.name, bundle.name, feeders[feeder].name))
     }
+  }
+}
+
+// A fault is only pending where one was before, and so still at a feeder that its edition uses.
+spec fn adds_no_fault(faults: PendingFaults, earlier: PendingFaults) -> Bool {
+  every feed: Feed { faults.next(feed) is none or earlier.next(feed) is not none }
+}
+
+// Every section that was dropped is now counted on the chain, once.
+spec fn are_drops_counted(fed: [Book], unfed: [Book]) -> Bool {
+  every feeder: Int {
+    fed.sum(book => book.sections_from(feeder))
+      == unfed.sum(book => book.sections_from(feeder)) + just_dropped(fed, feeder)
+  }
+}
+
+// Each feeder dropped just what its hopper was checked for.
+spec fn are_drops_foreseen(fed: [Book], unfed: [Book], faults: PendingFaults) -> Bool {
+  every feeder: Int {
+    just_dropped(fed, feeder) == about_to_drop(unfed, faults, feeder)
+  }
+}
+
+// The books need less from each feeder, by just what it dropped.
+spec fn are_drops_needed(fed: [Book], unfed: [Book]) -> Bool {
+  every feeder: Int {
+    fed.sum(book => book.sections_needed(feeder))
+      == unfed.sum(book => book.sections_needed(feeder)) - just_dropped(fed, feeder)
   }
 }
