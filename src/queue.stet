@@ -1,7 +1,15 @@
-// The queue of waiting entries is always sorted by place. The binary search in `Line.switch`
-// depends on that, and the Line claims it. Only a remake could upset it, by going to the front, so
-// the Line also claims that every book on the chain has an earlier place than those in the queue.
+// The queue of waiting entries is always sorted by place, which the search in `find_turn` depends
+// on. Only a remake could upset that, by going to the front. So the Line claims both that the queue
+// is sorted and that every book on the chain has an earlier place than those in it.
 part of line
+
+// Returns where an entry is in the queue. This is a binary search, since a whole mailing may be
+// switched while it waits.
+fn find_turn(waiting: Deque<Entry>, place: Place) -> Size {
+  proved require is_sorted_by_place(waiting.into_list())
+
+  waiting.size.partition_point(turn => waiting[turn].place.is_before(place))
+}
 
 spec fn is_sorted_by_place(entries: [Entry]) -> Bool {
   opaque

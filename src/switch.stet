@@ -108,8 +108,7 @@ fn Line.reorder(edit self, place: Place, edition: Frozen<Edition>) {
     prove @waiting.count(entry => is_at(entry, place.bundle, place.slot)) == 0
     book.switch(edition)
   } else {
-    // This is a binary search, since a whole mailing may be switched while it waits.
-    turn = @waiting.size.partition_point(at => @waiting[at].place.is_before(place))
+    turn = find_turn(@waiting, place)
     prove @waiting.count(entry => is_at(entry, place.bundle, place.slot)) == 1
     prove @waiting.get(turn)?.place == place
     @waiting[turn].edition = edition
