@@ -5,7 +5,7 @@ import ./recipe { Edition }
 // Which of the job's bundles an entry belongs to, and where it is on that bundle's list.
 pub data Place { bundle: Size, slot: Size }
 
-// Entries take their first turns in the order of the bundles, and then of each one's list.
+// Entries take their first turns bundle by bundle, and down each one's list.
 pub fn Place.is_before(self, other: Place) -> Bool {
   @bundle < other.bundle or (@bundle == other.bundle and @slot < other.slot)
 }

@@ -11,7 +11,7 @@ fn feed_books(
   edit events: List<Event>,
 ) {
   proved require every book in chain { not book.is_gathered() }
-  proved require is_in_order(chain)
+  proved require is_leader_first(chain)
   proved require every book in chain { faults.fit(book.entry.place, book.entry.edition) }
 
   // Each book moves on by one feeder, which adds nothing after a detected miss.

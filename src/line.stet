@@ -7,7 +7,7 @@ import ./faults { Feed, PendingFaults }
 import ./hopper { Hopper }
 import ./recipe { Edition, Feeder, Recipe, find_feeder }
 import ./refusal { Kind, Refusal, check_distinct, check_quota }
-import ./tally { Tally, add_orders, add_stitched, add_wasted, switch_order }
+import ./tally { Tally, add_orders, add_stitched, add_wasted, switch_edition }
 
 // An entry on a bundle's list, as a caller describes it.
 pub data Order { name: Text, edition: Text }
@@ -39,10 +39,10 @@ pub type Line {
   // Nothing is made that wasn't ordered.
   claim every entry in @waiting { is_listed(entry, @bundles) }
   claim every book in @chain { is_listed(book.entry, @bundles) }
-  // Entries start in the order of the lists. queue.stet says what depends on this.
+  // The queue is sorted by place, and is behind the chain. queue.stet says what depends on this.
   claim is_sorted_by_place(@waiting.into_list())
   claim is_ahead_of_queue(@chain, @waiting.into_list())
-  // Each book is at a feeder of its own, and they're in the order of the feeders.
+  // Each book is at a feeder of its own, and the one that's furthest on is first.
   claim every book in @chain { 1 <= book.next_feeder() <= @feeders.size }
   claim every ahead in 0..@chain.size {
     every behind in ahead + 1..@chain.size {
@@ -56,7 +56,7 @@ pub type Line {
   }
   claim every book in @chain { book.edition.is_for(@feeders) }
   // A fault is only ever pending at a feeder that its entry's edition uses.
-  claim every feed: Feed { @faults.next(feed) is none or is_ordered(feed, @bundles) }
+  claim every feed: Feed { @faults.next(feed) is none or is_in_edition(feed, @bundles) }
   // A name leads to the bundle or the entry that has it, so no two of them share one.
   claim every name, number in @bundle_numbers { @bundles.get(number)?.name == name }
   claim every number, bundle in @bundles { @bundle_numbers.get(bundle.name) == number }
@@ -86,7 +86,7 @@ pub type Line {
     every number, bundle in old @bundles { @bundles.get(number) is some(now) and now.keeps(bundle) }
   }
   // Only a switch changes an entry's edition.
-  claim every method except [switch, reorder] {
+  claim every method except [switch, change_edition] {
     every number, bundle in old @bundles { @bundles.get(number)?.entries == bundle.entries }
   }
   // A closed bundle stays closed, with the same magazines.
@@ -118,7 +118,8 @@ spec fn is_listed(entry: Entry, bundles: [Bundle]) -> Bool {
   bundles.get(entry.place.bundle) is some(bundle) and bundle.entries.get(entry.place.slot) == entry
 }
 
-spec fn is_ordered(feed: Feed, bundles: [Bundle]) -> Bool {
+// The edition that's ordered for the feed's entry uses its feeder.
+spec fn is_in_edition(feed: Feed, bundles: [Bundle]) -> Bool {
   bundles.get(feed.place.bundle) is some(bundle)
     and bundle.entries.get(feed.place.slot) is some(entry)
     and entry.edition.draws_on(feed.feeder)
@@ -232,7 +233,7 @@ spec fn is_list_for(
   }
 }
 
-// The entries take one slot each in that bundle, in order.
+// The entries take one slot each in that bundle, from the first on.
 spec fn fills(entries: [Entry], bundle: Int) -> Bool {
   (every slot, entry in entries { is_at(entry, bundle, slot) }) and every number: Int {
     every slot: Int {

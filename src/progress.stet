@@ -42,7 +42,8 @@ spec fn Line.has_stacked_only_gauged_book(self, earlier: Line) -> Bool {
   }
 }
 
-spec fn is_in_order(chain: [Book]) -> Bool {
+// Each book is further on than all those that come after it in the list.
+spec fn is_leader_first(chain: [Book]) -> Bool {
   every ahead in 0..chain.size {
     every behind in ahead + 1..chain.size { chain[ahead].layers.size > chain[behind].layers.size }
   }

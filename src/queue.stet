@@ -35,8 +35,8 @@ spec fn is_before_all(started: Entry, waiting: [Entry]) -> Bool {
   every entry in waiting { started.place.is_before(entry.place) }
 }
 
-// These three show that each part of a step keeps the queue in order, and behind the chain.
-proof fn remake_keeps_order(chain: [Book], waiting: [Entry]) {
+// These three show that each part of a step keeps the queue sorted, and behind the chain.
+proof fn remake_keeps_queue_sorted(chain: [Book], waiting: [Entry]) {
   require chain.size > 0 and chain[0].is_gathered()
   require chain.size == 1 or not chain[1].is_gathered()
   require is_sorted_by_place(waiting), is_ahead_of_queue(chain, waiting)
@@ -44,7 +44,7 @@ proof fn remake_keeps_order(chain: [Book], waiting: [Entry]) {
   claim is_ahead_of_queue(chain[1..], [chain[0].entry] + waiting)
 }
 
-proof fn start_keeps_order(chain: [Book], waiting: [Entry], rest: [Entry]) {
+proof fn start_keeps_queue_sorted(chain: [Book], waiting: [Entry], rest: [Entry]) {
   require rest == waiting[min(1, waiting.size)..]
   require is_sorted_by_place(waiting), is_ahead_of_queue(chain, waiting)
   claim is_sorted_by_place(rest)
@@ -52,7 +52,7 @@ proof fn start_keeps_order(chain: [Book], waiting: [Entry], rest: [Entry]) {
   claim waiting.is_empty() or is_before_all(waiting[0], rest)
 }
 
-proof fn feeding_keeps_order(unfed: [Book], fed: [Book], waiting: [Entry]) {
+proof fn feeding_keeps_chain_ahead(unfed: [Book], fed: [Book], waiting: [Entry]) {
   require every book in unfed { is_before_all(book.entry, waiting) }
   require fed.size == unfed.size and every at, book in fed { book.entry == unfed[at].entry }
   claim is_ahead_of_queue(fed, waiting)

@@ -93,7 +93,7 @@ fn Line.finish_leading_book(edit self, edit events: List<Event>) -> Bool {
       // At most one book leaves in a step, and one can start, so a remake never has to wait. It
       // still goes through the queue, since the Line claims that every entry is somewhere between
       // calls.
-      proof remake_keeps_order((old @chain), (old @waiting).into_list())
+      proof remake_keeps_queue_sorted((old @chain), (old @waiting).into_list())
       @waiting.push_front(entry)
       prove @waiting.into_list() == [entry] + (old @waiting).into_list()
       add_wasted(edit @tallies, book)
@@ -151,8 +151,8 @@ fn Line.move_chain(edit self, is_remake: Bool, edit events: List<Event>) {
   // The lines around the call are only for the proof that the queue stays sorted.
   spec unfed = @chain
   prove @waiting.into_list() == (old @waiting).into_list()[min(1, (old @waiting).size)..]
-  proof start_keeps_order(old @chain, (old @waiting).into_list(), @waiting.into_list())
+  proof start_keeps_queue_sorted(old @chain, (old @waiting).into_list(), @waiting.into_list())
   prove every book in unfed { is_before_all(book.entry, @waiting.into_list()) }
   feed_books(edit @chain, edit @faults, @feeders, @bundles, edit events)
-  proof feeding_keeps_order(unfed, @chain, @waiting.into_list())
+  proof feeding_keeps_chain_ahead(unfed, @chain, @waiting.into_list())
 }

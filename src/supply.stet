@@ -119,7 +119,7 @@ spec fn just_dropped(chain: [Book], feeder: Int) -> Int {
 }
 
 proof fn drops_for_one_book(chain: [Book], faults: PendingFaults, at: Int) {
-  require is_in_order(chain), 0 <= at < chain.size
+  require is_leader_first(chain), 0 <= at < chain.size
   claim about_to_drop(chain, faults, chain[at].layers.size) == faults.next_drop(chain[at])
 }
 

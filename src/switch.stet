@@ -27,7 +27,7 @@ pub fn Line.switch(edit self, entry_name: Str, edition_name: Str) {
   }
 
   // A copy that has been stitched already has just the new edition's sections.
-  if @bundles[place.bundle].slots[place.slot] is none { @reorder(place, edition) }
+  if @bundles[place.bundle].slots[place.slot] is none { @change_edition(place, edition) }
 }
 
 // The bundle is open, and a good copy has just the edition's sections as far as it has come. A
@@ -86,7 +86,7 @@ fn Line.can_switch(self, place: Place, edition: Edition) -> Bool {
 }
 
 // Changes an entry on its bundle's list, and also on the chain or in the queue.
-fn Line.reorder(edit self, place: Place, edition: Frozen<Edition>) {
+fn Line.change_edition(edit self, place: Place, edition: Frozen<Edition>) {
   proved require @bundles.get(place.bundle) is some(bundle)
     and bundle.slots.get(place.slot) is some(none)
   proved require edition.is_for(@feeders) and @is_in_time(place, edition)
@@ -102,7 +102,11 @@ fn Line.reorder(edit self, place: Place, edition: Frozen<Edition>) {
     is_counted_twice(@chain, ahead, behind, book => is_at(book.entry, place.bundle, place.slot))
   }
 
-  switch_order(edit @tallies, from: @bundles[place.bundle].entries[place.slot].edition, to: edition)
+  switch_edition(
+    edit @tallies,
+    from: @bundles[place.bundle].entries[place.slot].edition,
+    to: edition,
+  )
   @bundles[place.bundle].switch(place.slot, edition)
   if edit @chain.first_where(book => book.entry.place == place) is some(book) {
     prove @waiting.count(entry => is_at(entry, place.bundle, place.slot)) == 0

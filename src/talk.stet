@@ -1,4 +1,5 @@
-// Handles one connection: it reads each command, runs it on the connection's own line, and replies.
+// Handles one connection: it reads each command, runs it on the connection's own machine, and
+// replies. In this file a line is a line of text, and the binding line is called `machine`.
 import net
 import tasks
 import server/listener
@@ -60,15 +61,15 @@ pub fn handle_connection(edit connection: listener.Connection) {
     last protocol.parse_command returned parsed and parsed == command
   }
 
-  var line = Line.empty()
+  var machine = Line.empty()
   loop {
-    invariant line.has_job() == (Line.new returned _)
-    invariant line.has_job() or listener.Connection.read_line never failed :too_long
-    invariant line.has_job() or protocol.parse_command never failed :unknown_command
+    invariant machine.has_job() == (Line.new returned _)
+    invariant machine.has_job() or listener.Connection.read_line never failed :too_long
+    invariant machine.has_job() or protocol.parse_command never failed :unknown_command
 
     connection.mark_idle()  // A shutdown doesn't wait for a connection that is between requests.
     bytes = connection.read_line(max_request_size) catch :too_long {
-      if not line.has_job() { fail listener.EndReason.too_long }
+      if not machine.has_job() { fail listener.EndReason.too_long }
       send(edit connection, protocol.too_long_reply)
       connection.skip_line()
       continue
@@ -81,11 +82,11 @@ pub fn handle_connection(edit connection: listener.Connection) {
       send(edit connection, protocol.malformed_reply(malformed))
 
       // Until it has begun a job, the client may be speaking some other protocol.
-      if malformed is :unknown_command and not line.has_job() { return }
+      if malformed is :unknown_command and not machine.has_job() { return }
       continue
     }
 
-    run_command(edit connection, edit line, command) catch Refusal(refusal) {
+    run_command(edit connection, edit machine, command) catch Refusal(refusal) {
       send(edit connection, protocol.refusal_reply(refusal))
     }
   }
@@ -103,36 +104,36 @@ spec fn has_skipped_long_lines() -> Bool {
   }
 }
 
-fn run_command(edit connection: listener.Connection, edit line: Line, command: Command) {
+fn run_command(edit connection: listener.Connection, edit machine: Line, command: Command) {
   // With no fault pending, and at least `needed` in every hopper, `run` closes every bundle.
-  claim if succeeds and command is :run and (old line).is_stocked() { line.is_idle() }
+  claim if succeeds and command is :run and (old machine).is_stocked() { machine.is_idle() }
 
   match command {
     :feeders(feeders) => {
-      if not line.is_idle() { fail Refusal.busy }
-      line = Line(feeders)
+      if not machine.is_idle() { fail Refusal.busy }
+      machine = Line(feeders)
       connection.idle_timeout = max_job_pause
       connection.read_timeout = max_job_pause
       connection.write_timeout = max_job_pause
     }
-    :edition(recipe) => line.add_edition(recipe)
-    :bundle(name, orders) => line.add_bundle(name, orders)
-    :switch(entry, edition) => line.switch(entry, edition)
-    :fault(fault, entry, feeder) => line.add_fault(fault, entry, feeder)
-    :load(feeder, count) => line.load(feeder, count)
-    :warn(feeder, level) => line.warn_at(feeder, level)
-    :step(count) => if take_steps(edit connection, edit line, count) is :stopped(feeders) {
+    :edition(recipe) => machine.add_edition(recipe)
+    :bundle(name, orders) => machine.add_bundle(name, orders)
+    :switch(entry, edition) => machine.switch(entry, edition)
+    :fault(fault, entry, feeder) => machine.add_fault(fault, entry, feeder)
+    :load(feeder, count) => machine.load(feeder, count)
+    :warn(feeder, level) => machine.warn_at(feeder, level)
+    :step(count) => if take_steps(edit connection, edit machine, count) is :stopped(feeders) {
       return send(edit connection, protocol.stopped_reply(feeders))
     }
-    :run => while not line.is_idle() {
-      if step(edit connection, edit line) is :stopped(feeders) {
+    :run => while not machine.is_idle() {
+      if step(edit connection, edit machine) is :stopped(feeders) {
         return send(edit connection, protocol.stopped_reply(feeders))
       }
     }
-    :chain => return send(edit connection, protocol.chain_reply(line.chain, line.feeders))
-    :status(bundle) => return send(edit connection, protocol.status_reply(line.bundle(bundle)))
+    :chain => return send(edit connection, protocol.chain_reply(machine.chain, machine.feeders))
+    :status(bundle) => return send(edit connection, protocol.status_reply(machine.bundle(bundle)))
     :hopper(feeder) => {
-      return send(edit connection, protocol.hopper_reply(line.section_counts(feeder)))
+      return send(edit connection, protocol.hopper_reply(machine.section_counts(feeder)))
     }
   }
 
@@ -141,32 +142,32 @@ fn run_command(edit connection: listener.Connection, edit line: Line, command: C
 
 type Progress = moved | stopped(short_feeders: List<Text>)
 
-fn take_steps(edit connection: listener.Connection, edit line: Line, count: Int) -> Progress {
+fn take_steps(edit connection: listener.Connection, edit machine: Line, count: Int) -> Progress {
   for taken in 0..count {
-    if line.is_idle() {
-      line.skip_steps(count - taken)
+    if machine.is_idle() {
+      machine.skip_steps(count - taken)
       break
     }
 
-    if step(edit connection, edit line) is :stopped(feeders) { return :stopped(feeders) }
+    if step(edit connection, edit machine) is :stopped(feeders) { return :stopped(feeders) }
   }
 
   :moved
 }
 
-fn step(edit connection: listener.Connection, edit line: Line) -> Progress {
-  proved require not line.is_idle()
-  claim if succeeds { (result is :moved) == (old line).can_supply_step() }
-  claim if succeeds and (old line).is_stocked() { result is :moved and line.is_stocked() }
+fn step(edit connection: listener.Connection, edit machine: Line) -> Progress {
+  proved require not machine.is_idle()
+  claim if succeeds { (result is :moved) == (old machine).can_supply_step() }
+  claim if succeeds and (old machine).is_stocked() { result is :moved and machine.is_stocked() }
 
   // No part of a step happens unless the hoppers can supply all of it.
-  claim (old line).can_supply_step() or (identical(line, old line) and send never called)
+  claim (old machine).can_supply_step() or (identical(machine, old machine) and send never called)
 
-  short_feeders = line.short_feeders()
+  short_feeders = machine.short_feeders()
   if not short_feeders.is_empty() { return :stopped(short_feeders) }
 
-  for event in line.step() {
-    send(edit connection, protocol.event_line(line.steps, event))
+  for event in machine.step() {
+    send(edit connection, protocol.event_line(machine.steps, event))
   }
 
   // A long run mustn't hold up other connections, or a shutdown.

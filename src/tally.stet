@@ -20,7 +20,7 @@ pub fn add_orders(edit tallies: [Tally], entries: [Entry]) {
   }
 }
 
-pub fn switch_order(edit tallies: [Tally], from: Edition, to: Edition) {
+pub fn switch_edition(edit tallies: [Tally], from: Edition, to: Edition) {
   claim every feeder, earlier in old tallies {
     tallies[feeder].ordered
         == earlier.ordered + Int(to.draws_on(feeder)) - Int(from.draws_on(feeder))
