@@ -20,34 +20,36 @@ pub spec fn Entry.is_for_same_reader(self, other: Entry) -> Bool {
 // A feeder's sensor detects a `miss`. Only the gauge can find the other two.
 pub type Fault = miss | silent_miss | double
 
+// A book is gathered and gauged by the edition that's ordered for its entry, unless the entry was
+// switched after the book had been spoiled. Then only its remake gets `entry.edition`.
 pub type Book {
   pub readonly entry: Entry,
-  pub readonly edition: Frozen<Edition>,  // the one that it's gathered and gauged by
-  pub readonly layers: List<Int> = [],    // the thickness that each feeder so far has added
+  pub readonly gauged_by: Frozen<Edition>,
+  pub readonly layers: List<Int> = [],  // the thickness that each feeder so far has added
   pub readonly has_detected_miss: Bool = false,
   hidden_fault: Fault? = none,  // The simulation knows this, but the machine mustn't act on it.
 }
   // Only a book that's going to be ejected can be left in an edition that its entry no longer has.
-  claim @edition == @entry.edition or @has_detected_miss or @hidden_fault is not none
-  claim @layers.size <= @edition.sections.size == @entry.edition.sections.size
-  claim @edition.agrees_with(@entry.edition)
+  claim @gauged_by == @entry.edition or @has_detected_miss or @hidden_fault is not none
+  claim @layers.size <= @gauged_by.sections.size == @entry.edition.sections.size
+  claim @gauged_by.agrees_with(@entry.edition)
   claim every feeder, layer in @layers {
-    section = @edition.sections[feeder]
+    section = @gauged_by.sections[feeder]
     layer == 0 or layer == section or layer == 2 * section
   }
   // Every fault leaves its mark, and nothing else does.
-  claim (@layers != @edition.sections[..@layers.size])
+  claim (@layers != @gauged_by.sections[..@layers.size])
     == (@has_detected_miss or @hidden_fault is not none)
   // Whatever the sensors don't detect, the gauge will.
   claim @has_detected_miss or match @hidden_fault {
     none => true
-    some(:double) => final_thickness(@layers, @edition) > @edition.tolerance.high
-    some(:silent_miss) => final_thickness(@layers, @edition) < @edition.tolerance.low
+    some(:double) => final_thickness(@layers, @gauged_by) > @gauged_by.tolerance.high
+    some(:silent_miss) => final_thickness(@layers, @gauged_by) < @gauged_by.tolerance.low
     some(:miss) => false
   }
   // A spoiled book is never on its way to being a good copy of the edition that's now ordered.
   claim if @has_detected_miss or @hidden_fault is not none {
-    will_differ(@layers, @edition, @has_detected_miss, @entry.edition)
+    will_differ(@layers, @gauged_by, @has_detected_miss, @entry.edition)
   }
 
 // If its remaining feeders all work, a book won't end up with just the wanted edition's sections.
@@ -63,33 +65,33 @@ spec fn final_thickness(layers: [Int], edition: Edition) -> Int {
   layers.sum() + edition.sections[min(layers.size, edition.sections.size)..].sum()
 }
 
-pub fn Book.new(take entry: Entry) -> Book { Book { edition: entry.edition, entry } }
+pub fn Book.new(take entry: Entry) -> Book { Book { gauged_by: entry.edition, entry } }
 
 pub fn Book.thickness(self) -> Int { @layers.sum() }
 
 // The position of the feeder that the book comes to next.
 pub fn Book.next_feeder(self) -> Size { @layers.size }
 
-pub fn Book.is_gathered(self) -> Bool { @layers.size == @edition.sections.size }
+pub fn Book.is_gathered(self) -> Bool { @layers.size == @gauged_by.sections.size }
 
 pub fn Book.is_spoiled(self) -> Bool { @has_detected_miss or @hidden_fault is not none }
 
 // How many of a feeder's sections are in the book.
 pub fn Book.sections_from(self, feeder: Int) -> Int {
   // They account for all the thickness that the feeder added.
-  claim if @layers.get(feeder) is some(added) { added == result * @edition.sections[feeder] }
+  claim if @layers.get(feeder) is some(added) { added == result * @gauged_by.sections[feeder] }
 
   layer = @layers.get(feeder) else return 0
-  if layer == 0 { 0 } else if layer == @edition.sections[feeder] { 1 } else { 2 }
+  if layer == 0 { 0 } else if layer == @gauged_by.sections[feeder] { 1 } else { 2 }
 }
 
 // It has one of each of its edition's sections, and no others.
-pub spec fn Book.is_perfect(self) -> Bool { @layers == @edition.sections }
+pub spec fn Book.is_perfect(self) -> Bool { @layers == @gauged_by.sections }
 
 // It's the same book, one feeder further on. That feeder added nothing if a miss had been detected.
 pub spec fn Book.has_moved_on_from(self, earlier: Book) -> Bool {
   @entry == earlier.entry
-    and @edition == earlier.edition
+    and @gauged_by == earlier.gauged_by
     and @layers.size == earlier.layers.size + 1
     and earlier.layers.is_prefix_of(@layers)
     and if earlier.has_detected_miss { @has_detected_miss and @layers.last() == 0 } else { true }
@@ -105,7 +107,7 @@ pub spec fn Book.has_same_pages(self, earlier: Book) -> Bool {
 
 // The book has yet to pass this feeder, which has no reason so far to skip it.
 fn Book.awaits(self, feeder: Int) -> Bool {
-  feeder >= @next_feeder() and @edition.draws_on(feeder) and not @has_detected_miss
+  feeder >= @next_feeder() and @gauged_by.draws_on(feeder) and not @has_detected_miss
 }
 
 // How many more sections a feeder has to drop for the book and any remake, if no fault happens.
@@ -132,7 +134,7 @@ pub fn Book.pass_feeder(edit self, fault: Fault?) -> Bool {
   // Otherwise a miss could take away the one section that a switched entry doesn't want.
   proved require fault is none
     or @entry.edition.draws_on(@next_feeder())
-    or not @edition.draws_on(@next_feeder())
+    or not @gauged_by.draws_on(@next_feeder())
 
   // After a detected miss, later feeders add nothing.
   claim if old @has_detected_miss { @layers == old @layers + [0] }
@@ -142,7 +144,7 @@ pub fn Book.pass_feeder(edit self, fault: Fault?) -> Bool {
   claim @sections_from((old self).next_feeder()) == (old self).next_drop(fault)
 
   has_happened = @would_suffer(fault)
-  @layers.push(@next_drop(fault) * @edition.sections[@next_feeder()])
+  @layers.push(@next_drop(fault) * @gauged_by.sections[@next_feeder()])
   if not has_happened { return false }
 
   if fault == :miss { @has_detected_miss = true } else { @hidden_fault = fault }
@@ -156,10 +158,10 @@ fn could_cancel_out(first: Fault?, second: Fault?) -> Bool {
 // A good book has to be a start on the new edition. A spoiled one is ejected whatever happens, so
 // it mustn't turn out to be a good copy of that edition.
 pub fn Book.can_switch(self, edition: Edition) -> Bool {
-  proved require edition.sections.size == @edition.sections.size
+  proved require edition.sections.size == @gauged_by.sections.size
   claim @is_spoiled() or result == @layers.is_prefix_of(edition.sections)
   claim if @is_spoiled() {
-    result == will_differ(@layers, @edition, @has_detected_miss, edition)
+    result == will_differ(@layers, @gauged_by, @has_detected_miss, edition)
   }
 
   if not @is_spoiled() { return @layers == edition.sections[..@layers.size] }
@@ -168,16 +170,16 @@ pub fn Book.can_switch(self, edition: Edition) -> Bool {
 
 // What a feeder has added, or will add if no more faults happen.
 fn Book.final_layer(self, feeder: Size) -> Int {
-  if @awaits(feeder) { @edition.sections[feeder] } else { @layers.get(feeder) else 0 }
+  if @awaits(feeder) { @gauged_by.sections[feeder] } else { @layers.get(feeder) else 0 }
 }
 
 // A spoiled book stays as it is, so that the gauge still catches it. Its remake gets the edition.
 pub fn Book.switch(edit self, edition: Frozen<Edition>) {
-  proved require @edition.agrees_with(edition)
+  proved require @gauged_by.agrees_with(edition)
   proved require @can_switch(edition)
   claim @entry == Entry { ..old @entry, edition } and @has_same_pages(old self)
 
-  if not @is_spoiled() { @edition = edition }
+  if not @is_spoiled() { @gauged_by = edition }
   @entry.edition = edition
 }
 
@@ -195,8 +197,8 @@ pub type Outcome = stitched(Magazine) | ejected(Defect)
 pub spec fn Book.has_defect(self, defect: Defect) -> Bool {
   match defect {
     :incomplete => @has_detected_miss
-    :thin => not @has_detected_miss and @layers.sum() < @edition.tolerance.low
-    :thick => not @has_detected_miss and @layers.sum() > @edition.tolerance.high
+    :thin => not @has_detected_miss and @layers.sum() < @gauged_by.tolerance.low
+    :thick => not @has_detected_miss and @layers.sum() > @gauged_by.tolerance.high
   }
 }
 
@@ -207,13 +209,13 @@ pub fn Book.finish(self) -> Outcome {
   claim if result is :ejected(defect) { @has_defect(defect) }
 
   // A good copy is never thrown away, whether it goes by its own edition or the one last ordered.
-  claim if @layers == @edition.sections { result is :stitched(_) }
+  claim if @layers == @gauged_by.sections { result is :stitched(_) }
   claim if @layers == @entry.edition.sections { result is :stitched(_) }
 
   // An earlier double can bring an incomplete book's thickness into range.
   if @has_detected_miss { return :ejected(:incomplete) }
 
-  tolerance = @edition.tolerance
+  tolerance = @gauged_by.tolerance
   if @thickness() < tolerance.low { return :ejected(:thin) }
   if @thickness() > tolerance.high { return :ejected(:thick) }
   :stitched(Magazine { entry: @entry, layers: proof_only(@layers) })

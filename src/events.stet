@@ -23,7 +23,7 @@ spec fn Line.is_gauging_reported(self, events: [Event]) -> Bool {
 spec fn is_verdict(event: Event) -> Bool { event is :stitched(_, _, _) | :ejected(_, _, _, _) }
 
 spec fn is_true_verdict(event: Event, book: Book, bundles: [Bundle]) -> Bool {
-  tolerance = book.edition.tolerance
+  tolerance = book.gauged_by.tolerance
   match event {
     :stitched(entry, bundle, thickness) => {
       are_names_of(book.entry, entry, bundle, bundles)

@@ -54,7 +54,7 @@ pub type Line {
   claim every bundle in @bundles {
     every entry in bundle.entries { entry.edition.is_for(@feeders) }
   }
-  claim every book in @chain { book.edition.is_for(@feeders) }
+  claim every book in @chain { book.gauged_by.is_for(@feeders) }
   // A fault is only ever pending at a feeder that its entry's edition uses.
   claim every feed: Feed { @faults.next(feed) is none or is_in_edition(feed, @bundles) }
   // A name leads to the bundle or the entry that has it, so no two of them share one.

@@ -42,7 +42,7 @@ spec fn Line.is_in_time(self, place: Place, edition: Edition) -> Bool {
     })
     and every book in @chain {
       if book.entry.place == place {
-        book.edition.sections.size == edition.sections.size and book.can_switch(edition)
+        book.gauged_by.sections.size == edition.sections.size and book.can_switch(edition)
       }
     }
 }
