@@ -26,11 +26,12 @@ pub type Book {
   pub readonly entry: Entry,
   pub readonly gauged_by: Frozen<Edition>,
   pub readonly layers: List<Int> = [],  // the thickness that each feeder so far has added
-  pub readonly has_detected_miss: Bool = false,
-  hidden_fault: Fault? = none,  // The simulation knows this, but the machine mustn't act on it.
+
+  // The latest fault. The simulation knows it, but the machine mustn't act on any but a `miss`.
+  spoiled_by: Fault? = none,
 }
   // Only a book that's going to be ejected can be left in an edition that its entry no longer has.
-  claim @gauged_by == @entry.edition or @has_detected_miss or @hidden_fault is not none
+  claim @gauged_by == @entry.edition or @is_spoiled()
   claim @layers.size <= @gauged_by.sections.size == @entry.edition.sections.size
   claim @gauged_by.agrees_with(@entry.edition)
   claim every feeder, layer in @layers {
@@ -38,18 +39,16 @@ pub type Book {
     layer == 0 or layer == section or layer == 2 * section
   }
   // Every fault leaves its mark, and nothing else does.
-  claim (@layers != @gauged_by.sections[..@layers.size])
-    == (@has_detected_miss or @hidden_fault is not none)
+  claim (@layers != @gauged_by.sections[..@layers.size]) == @is_spoiled()
   // Whatever the sensors don't detect, the gauge will.
-  claim @has_detected_miss or match @hidden_fault {
-    none => true
+  claim match @spoiled_by {
+    none | some(:miss) => true
     some(:double) => final_thickness(@layers, @gauged_by) > @gauged_by.tolerance.high
     some(:silent_miss) => final_thickness(@layers, @gauged_by) < @gauged_by.tolerance.low
-    some(:miss) => false
   }
   // A spoiled book is never on its way to being a good copy of the edition that's now ordered.
-  claim if @has_detected_miss or @hidden_fault is not none {
-    will_differ(@layers, @gauged_by, @has_detected_miss, @entry.edition)
+  claim if @is_spoiled() {
+    will_differ(@layers, @gauged_by, @has_detected_miss(), @entry.edition)
   }
 
 // If its remaining feeders all work, a book won't end up with just the wanted edition's sections.
@@ -74,7 +73,10 @@ pub fn Book.next_feeder(self) -> Size { @layers.size }
 
 pub fn Book.is_gathered(self) -> Bool { @layers.size == @gauged_by.sections.size }
 
-pub fn Book.is_spoiled(self) -> Bool { @has_detected_miss or @hidden_fault is not none }
+pub fn Book.is_spoiled(self) -> Bool { @spoiled_by is not none }
+
+// Later feeders skip the book, so a miss is always its latest fault.
+pub fn Book.has_detected_miss(self) -> Bool { @spoiled_by == :miss }
 
 // How many of a feeder's sections are in the book.
 pub fn Book.sections_from(self, feeder: Int) -> Int {
@@ -94,20 +96,20 @@ pub spec fn Book.has_moved_on_from(self, earlier: Book) -> Bool {
     and @gauged_by == earlier.gauged_by
     and @layers.size == earlier.layers.size + 1
     and earlier.layers.is_prefix_of(@layers)
-    and if earlier.has_detected_miss { @has_detected_miss and @layers.last() == 0 } else { true }
+    and (not earlier.has_detected_miss() or (@has_detected_miss() and @layers.last() == 0))
 }
 
 // Nothing has been added to the book or taken from it, and it's neither spoiled nor mended.
 pub spec fn Book.has_same_pages(self, earlier: Book) -> Bool {
   @layers == earlier.layers
-    and @has_detected_miss == earlier.has_detected_miss
+    and @has_detected_miss() == earlier.has_detected_miss()
     and @is_spoiled() == earlier.is_spoiled()
     and every feeder: Int { @sections_from(feeder) == earlier.sections_from(feeder) }
 }
 
 // The book has yet to pass this feeder, which has no reason so far to skip it.
 fn Book.awaits(self, feeder: Int) -> Bool {
-  feeder >= @next_feeder() and @gauged_by.draws_on(feeder) and not @has_detected_miss
+  feeder >= @next_feeder() and @gauged_by.draws_on(feeder) and not @has_detected_miss()
 }
 
 // How many more sections a feeder has to drop for the book and any remake, if no fault happens.
@@ -118,7 +120,7 @@ pub fn Book.sections_needed(self, feeder: Int) -> Int {
 // A fault doesn't happen if the next feeder has nothing to add, or if it could cancel out an
 // earlier fault at the gauge.
 fn Book.would_suffer(self, fault: Fault?) -> Bool {
-  fault is not none and @awaits(@next_feeder()) and not could_cancel_out(@hidden_fault, fault)
+  fault is not none and @awaits(@next_feeder()) and not could_cancel_out(@spoiled_by, fault)
 }
 
 // How many sections the next feeder would drop, with this fault pending there.
@@ -137,18 +139,16 @@ pub fn Book.pass_feeder(edit self, fault: Fault?) -> Bool {
     or not @gauged_by.draws_on(@next_feeder())
 
   // After a detected miss, later feeders add nothing.
-  claim if old @has_detected_miss { @layers == old @layers + [0] }
-  claim @has_detected_miss == (old @has_detected_miss or (result and fault == :miss))
+  claim if (old self).has_detected_miss() { @layers == old @layers + [0] }
+  claim @has_detected_miss() == ((old self).has_detected_miss() or (result and fault == :miss))
 
   // The feeder drops just what was foreseen.
   claim @sections_from((old self).next_feeder()) == (old self).next_drop(fault)
 
   has_happened = @would_suffer(fault)
   @layers.push(@next_drop(fault) * @gauged_by.sections[@next_feeder()])
-  if not has_happened { return false }
-
-  if fault == :miss { @has_detected_miss = true } else { @hidden_fault = fault }
-  true
+  if has_happened { @spoiled_by = fault }
+  has_happened
 }
 
 fn could_cancel_out(first: Fault?, second: Fault?) -> Bool {
@@ -161,7 +161,7 @@ pub fn Book.can_switch(self, edition: Edition) -> Bool {
   proved require edition.sections.size == @gauged_by.sections.size
   claim @is_spoiled() or result == @layers.is_prefix_of(edition.sections)
   claim if @is_spoiled() {
-    result == will_differ(@layers, @gauged_by, @has_detected_miss, edition)
+    result == will_differ(@layers, @gauged_by, @has_detected_miss(), edition)
   }
 
   if not @is_spoiled() { return @layers == edition.sections[..@layers.size] }
@@ -196,9 +196,9 @@ pub type Outcome = stitched(Magazine) | ejected(Defect)
 // The defect is true of the book. A detected miss comes before the gauge's reading.
 pub spec fn Book.has_defect(self, defect: Defect) -> Bool {
   match defect {
-    :incomplete => @has_detected_miss
-    :thin => not @has_detected_miss and @layers.sum() < @gauged_by.tolerance.low
-    :thick => not @has_detected_miss and @layers.sum() > @gauged_by.tolerance.high
+    :incomplete => @has_detected_miss()
+    :thin => not @has_detected_miss() and @layers.sum() < @gauged_by.tolerance.low
+    :thick => not @has_detected_miss() and @layers.sum() > @gauged_by.tolerance.high
   }
 }
 
@@ -213,7 +213,7 @@ pub fn Book.finish(self) -> Outcome {
   claim if @layers == @entry.edition.sections { result is :stitched(_) }
 
   // An earlier double can bring an incomplete book's thickness into range.
-  if @has_detected_miss { return :ejected(:incomplete) }
+  if @has_detected_miss() { return :ejected(:incomplete) }
 
   tolerance = @gauged_by.tolerance
   if @thickness() < tolerance.low { return :ejected(:thin) }

@@ -90,7 +90,7 @@ spec fn Line.are_misses_reported(self, events: [Event], earlier: [Book]) -> Bool
 }
 
 spec fn has_just_missed(book: Book, earlier: Book?) -> Bool {
-  book.has_detected_miss and earlier?.has_detected_miss != true
+  book.has_detected_miss() and earlier?.has_detected_miss() != true
 }
 
 // The event names the book and the feeder that it has just passed, which added nothing.

@@ -32,7 +32,7 @@ pub fn PendingFaults.feed(edit self, edit book: Book) -> Fault? {
   }
 
   // A sensor detects a miss, and nothing else.
-  claim book.has_detected_miss == ((old book).has_detected_miss or result == :miss)
+  claim book.has_detected_miss() == ((old book).has_detected_miss() or result == :miss)
 
   // The feeder drops what was foreseen, and no other feeder's faults change.
   claim book.sections_from((old book).layers.size) == (old self).next_drop(old book)
