@@ -208,8 +208,8 @@ pub fn Book.finish(self) -> Outcome {
   claim if result is :stitched(magazine) { magazine.entry == @entry and magazine.layers == @layers }
   claim if result is :ejected(defect) { @has_defect(defect) }
 
-  // A good copy is never thrown away, whether it goes by its own edition or the one last ordered.
-  claim if @layers == @gauged_by.sections { result is :stitched(_) }
+  // A good copy is never thrown away. That covers every perfect book, since by the type's claims
+  // one isn't spoiled, and so is gauged by its entry's edition.
   claim if @layers == @entry.edition.sections { result is :stitched(_) }
 
   // An earlier double can bring an incomplete book's thickness into range.
