@@ -32,14 +32,14 @@ pub type Book {
 }
   // Only a book that's going to be ejected can be left in an edition that its entry no longer has.
   claim @gauged_by == @entry.edition or @is_spoiled()
-  claim @layers.size <= @gauged_by.sections.size == @entry.edition.sections.size
+  claim @next_feeder() <= @gauged_by.sections.size == @entry.edition.sections.size
   claim @gauged_by.agrees_with(@entry.edition)
   claim every feeder, layer in @layers {
     section = @gauged_by.sections[feeder]
     layer == 0 or layer == section or layer == 2 * section
   }
   // Every fault leaves its mark, and nothing else does.
-  claim (@layers != @gauged_by.sections[..@layers.size]) == @is_spoiled()
+  claim (@layers != @gauged_by.sections[..@next_feeder()]) == @is_spoiled()
   // Whatever the sensors don't detect, the gauge will.
   claim match @spoiled_by {
     none | some(:miss) => true
@@ -71,7 +71,7 @@ pub fn Book.thickness(self) -> Int { @layers.sum() }
 // The position of the feeder that the book comes to next.
 pub fn Book.next_feeder(self) -> Size { @layers.size }
 
-pub fn Book.is_gathered(self) -> Bool { @layers.size == @gauged_by.sections.size }
+pub fn Book.is_gathered(self) -> Bool { @next_feeder() == @gauged_by.sections.size }
 
 pub fn Book.is_spoiled(self) -> Bool { @spoiled_by is not none }
 
@@ -94,7 +94,7 @@ pub spec fn Book.is_perfect(self) -> Bool { @layers == @gauged_by.sections }
 pub spec fn Book.has_moved_on_from(self, earlier: Book) -> Bool {
   @entry == earlier.entry
     and @gauged_by == earlier.gauged_by
-    and @layers.size == earlier.layers.size + 1
+    and @next_feeder() == earlier.next_feeder() + 1
     and earlier.layers.is_prefix_of(@layers)
     and (not earlier.has_detected_miss() or (@has_detected_miss() and @layers.last() == 0))
 }
@@ -164,7 +164,7 @@ pub fn Book.can_switch(self, edition: Edition) -> Bool {
     result == will_differ(@layers, @gauged_by, @has_detected_miss(), edition)
   }
 
-  if not @is_spoiled() { return @layers == edition.sections[..@layers.size] }
+  if not @is_spoiled() { return @layers == edition.sections[..@next_feeder()] }
   any feeder, section in edition.sections { section != @final_layer(feeder) }
 }
 

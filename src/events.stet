@@ -97,7 +97,7 @@ spec fn has_just_missed(book: Book, earlier: Book?) -> Bool {
 spec fn reports_miss(event: Event, book: Book, feeders: [Feeder], bundles: [Bundle]) -> Bool {
   event is :missed(entry, bundle, feeder)
     and are_names_of(book.entry, entry, bundle, bundles)
-    and feeders.get(book.layers.size - 1)?.name == feeder
+    and feeders.get(book.next_feeder() - 1)?.name == feeder
     and book.layers.last() == 0
 }
 

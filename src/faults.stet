@@ -27,7 +27,7 @@ pub fn PendingFaults.feed(edit self, edit book: Book) -> Fault? {
   claim @count == old @count - if result is none { 0 } else { 1 }
   claim book.is_spoiled() == ((old book).is_spoiled() or result is not none)
   claim if result is some(happened) {
-    asked = Feed { place: book.entry.place, feeder: (old book).layers.size }
+    asked = Feed { place: book.entry.place, feeder: (old book).next_feeder() }
     (old @queues).get(asked) is some(queue) and queue.first() == happened
   }
 
@@ -35,9 +35,9 @@ pub fn PendingFaults.feed(edit self, edit book: Book) -> Fault? {
   claim book.has_detected_miss() == ((old book).has_detected_miss() or result == :miss)
 
   // The feeder drops what was foreseen, and no other feeder's faults change.
-  claim book.sections_from((old book).layers.size) == (old self).next_drop(old book)
+  claim book.sections_from((old book).next_feeder()) == (old self).next_drop(old book)
   claim every other: Feed {
-    other.feeder == (old book).layers.size or @next(other) == (old self).next(other)
+    other.feeder == (old book).next_feeder() or @next(other) == (old self).next(other)
   }
 
   // No fault is added.
@@ -47,7 +47,7 @@ pub fn PendingFaults.feed(edit self, edit book: Book) -> Fault? {
   claim if old @count == 0 {
     @count == 0 and every feeder: Int {
       (old book).sections_needed(feeder) - book.sections_needed(feeder)
-        == if book.layers.size == feeder + 1 { book.sections_from(feeder) } else { 0 }
+        == if book.next_feeder() == feeder + 1 { book.sections_from(feeder) } else { 0 }
     }
   }
 

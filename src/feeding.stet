@@ -74,11 +74,11 @@ fn feed_books(
     // Each drop could be foreseen because no book uses up a fault at a feeder behind its own.
     invariant every feed: Feed {
       faults.next(feed) == (old faults).next(feed)
-        or (done > 0 and feed.feeder >= (old chain)[done - 1].layers.size)
+        or (done > 0 and feed.feeder >= (old chain)[done - 1].next_feeder())
     }
 
     invariant every at in 0..done {
-      chain[at].sections_from((old chain)[at].layers.size)
+      chain[at].sections_from((old chain)[at].next_feeder())
         == (old faults).next_drop((old chain)[at])
     }
 

@@ -44,11 +44,7 @@ pub type Line {
   claim is_ahead_of_queue(@chain, @waiting.into_list())
   // Each book is at a feeder of its own, and the one that's furthest on is first.
   claim every book in @chain { 1 <= book.next_feeder() <= @feeders.size }
-  claim every ahead in 0..@chain.size {
-    every behind in ahead + 1..@chain.size {
-      @chain[ahead].next_feeder() > @chain[behind].next_feeder()
-    }
-  }
+  claim is_leader_first(@chain)
   // Every edition is for this row of feeders.
   claim every _, edition in @editions { edition.is_for(@feeders) }
   claim every bundle in @bundles {
@@ -251,7 +247,7 @@ pub fn Line.add_fault(edit self, fault: Fault, entry_name: Str, feeder_name: Str
   place = @places.get(entry_name) else fail Refusal.unknown(:entry, entry_name)
   feeder = find_feeder(@feeders, feeder_name)
   edition = @bundles[place.bundle].entries[place.slot].edition
-  if edition.sections[feeder] == 0 { fail Refusal.not_in_edition(feeder_name) }
+  if not edition.draws_on(feeder) { fail Refusal.not_in_edition(feeder_name) }
 
   feed = Feed { place, feeder }
   if not @is_still_to_come(feed) { fail Refusal.too_late(entry_name) }

@@ -3,11 +3,11 @@
 part of line
 
 spec fn Line.book_at_start(self) -> Book? {
-  if @chain.last() is some(book) and book.layers.size == 1 { book } else { none }
+  if @chain.last() is some(book) and book.next_feeder() == 1 { book } else { none }
 }
 
 spec fn Line.book_at_gauge(self) -> Book? {
-  if @chain.first() is some(book) and book.layers.size == @feeders.size { book } else { none }
+  if @chain.first() is some(book) and book.next_feeder() == @feeders.size { book } else { none }
 }
 
 spec fn Line.books_before_gauge(self) -> [Book] {
@@ -45,7 +45,9 @@ spec fn Line.has_stacked_only_gauged_book(self, earlier: Line) -> Bool {
 // Each book is further on than all those that come after it in the list.
 spec fn is_leader_first(chain: [Book]) -> Bool {
   every ahead in 0..chain.size {
-    every behind in ahead + 1..chain.size { chain[ahead].layers.size > chain[behind].layers.size }
+    every behind in ahead + 1..chain.size {
+      chain[ahead].next_feeder() > chain[behind].next_feeder()
+    }
   }
 }
 
@@ -58,5 +60,5 @@ spec fn Line.most_steps_left(self) -> Int {
 // Each book has the rest of its own trip to go, and a spoiled one's remake has a whole trip.
 spec fn steps_left(chain: [Book], later_trips: Int, trip: Int) -> Int {
   later_trips * trip
-    + chain.sum(book => trip - book.layers.size + if book.is_spoiled() { trip } else { 0 })
+    + chain.sum(book => trip - book.next_feeder() + if book.is_spoiled() { trip } else { 0 })
 }

@@ -20,13 +20,13 @@ pub fn Line.short_feeders(self) -> List<Text> {
   }
 
   prove every at, book in @chain {
-    about_to_drop(@chain, @faults, book.layers.size) == @faults.next_drop(book)
+    about_to_drop(@chain, @faults, book.next_feeder()) == @faults.next_drop(book)
   } by {
     drops_for_one_book(@chain, @faults, at)
   }
 
   prove every feeder in 0..@feeders.size {
-    about_to_drop(@chain, @faults, feeder) == 0 or @chain.any(book => book.layers.size == feeder)
+    about_to_drop(@chain, @faults, feeder) == 0 or @chain.any(book => book.next_feeder() == feeder)
   }
 
   names
@@ -49,7 +49,7 @@ fn Line.is_short_for(self, book: Book) -> Bool {
 
 // Takes what each book has just been given out of its feeder's hopper, and returns the warnings.
 fn draw_from_hoppers(edit hoppers: [Hopper], chain: [Book], feeders: [Feeder]) -> List<Event> {
-  proved require every book in chain { 1 <= book.layers.size <= hoppers.size }
+  proved require every book in chain { 1 <= book.next_feeder() <= hoppers.size }
   proved require every feeder, hopper in hoppers { hopper.holds(just_dropped(chain, feeder)) }
   claim every feeder, earlier in old hoppers {
     hoppers[feeder].has_given(just_dropped(chain, feeder), earlier)
@@ -104,7 +104,7 @@ spec fn Line.next_draw(self, feeder: Int) -> Int {
 
 // How many sections a feeder would add to the book that comes to it next, if there is one.
 spec fn about_to_drop(chain: [Book], faults: PendingFaults, feeder: Int) -> Int {
-  chain.sum(book => if book.layers.size == feeder { faults.next_drop(book) } else { 0 })
+  chain.sum(book => if book.next_feeder() == feeder { faults.next_drop(book) } else { 0 })
 }
 
 // How many of a feeder's sections are on the chain, stitched or wasted.
@@ -115,12 +115,12 @@ spec fn Line.counted(self, feeder: Int) -> Int {
 
 // How many sections a feeder added to the book that has just passed it, if there is one.
 spec fn just_dropped(chain: [Book], feeder: Int) -> Int {
-  chain.sum(book => if book.layers.size == feeder + 1 { book.sections_from(feeder) } else { 0 })
+  chain.sum(book => if book.next_feeder() == feeder + 1 { book.sections_from(feeder) } else { 0 })
 }
 
 proof fn drops_for_one_book(chain: [Book], faults: PendingFaults, at: Int) {
   require is_leader_first(chain), 0 <= at < chain.size
-  claim about_to_drop(chain, faults, chain[at].layers.size) == faults.next_drop(chain[at])
+  claim about_to_drop(chain, faults, chain[at].next_feeder()) == faults.next_drop(chain[at])
 }
 
 proof fn stocked_line_can_step(line: Line) {
