@@ -44,9 +44,17 @@ pub type Command =
   | status(bundle: Text)
   | hopper(feeder: Text)
 
-pub type Malformed = unknown_command | usage(Text) | bad_name | bad_number(min: Int, max: Int)
+pub type Malformed =
+  | too_long
+  | unknown_command
+  | usage(Text)
+  | bad_name
+  | bad_number(min: Int, max: Int)
 
 pub fn parse_command(request: Str) -> Command fails Malformed {
+  // Only the code that reads a line can find it too long, so one that gets here is never skipped.
+  claim if fails malformed { malformed is not :too_long }
+
   words = request.trim_prefix(byte_order_mark).words().list()
   verb =
     Verb.all.first_where(known => words.first() == known.word) else fail Malformed.unknown_command
@@ -140,10 +148,9 @@ pub fn hopper_reply(counts: SectionCounts) -> Text {
   "ok left:{held} chain:{chain} stitched:{stitched} wasted:{wasted} needed:{needed}\n"
 }
 
-pub const too_long_reply = "error line-too-long\n"
-
 pub fn malformed_reply(malformed: Malformed) -> Text {
   match malformed {
+    :too_long => "error line-too-long\n"
     :unknown_command => "error unknown-command\n"
     :usage(usage) => "error usage {usage}\n"
     :bad_name => "error bad-name use 1 to {max_name_size} of A-Z a-z 0-9 - _ .\n"

@@ -4,7 +4,7 @@ import net
 import tasks
 import server/listener
 import ./line { Line }
-import ./protocol { Command }
+import ./protocol { Command, Malformed }
 import ./refusal { Refusal }
 
 const max_request_size = 64 << 10
@@ -31,26 +31,24 @@ pub const options: listener.Options = listener.Options {
 }
 
 pub fn handle_connection(edit connection: listener.Connection) {
-  // It only hangs up for an unknown command, and never once feeders have been accepted.
-  claim if succeeds {
-    protocol.parse_command failed :unknown_command and Line.new never returned _
-  }
+  // It only hangs up for an unknown command or a line that's too long, and never once feeders have
+  // been accepted.
+  claim if succeeds { has_read_stray_line() and Line.new never returned _ }
 
-  // Otherwise it goes on until it can't read or write, or a step is cut short. Once feeders have
-  // been accepted, a line that's too long is no reason to end it.
+  // Otherwise it goes on until it can't read or write, or a step is cut short.
   claim if fails {
-    (any listener.Connection.read_line(_, _) failed reason {
-      reason is not :too_long or Line.new never returned _
-    })
+    (any listener.Connection.read_line(_, _) failed reason { reason is not :too_long })
       or listener.Connection.skip_line failed
       or listener.Connection.send_while_reading failed
       or step failed
   }
 
-  // Until feeders have been accepted, nothing more is read or run after an unknown command or
-  // a line that's too long.
-  claim before listener.Connection.read_line(_, _) { may_go_on() }
-  claim before run_command(_, _, _) { may_go_on() }
+  // Until feeders have been accepted, nothing more is read or run after either of those.
+  claim before listener.Connection.read_line(_, _) {
+    Line.new returned _ or not has_read_stray_line()
+  }
+
+  claim before run_command(_, _, _) { Line.new returned _ or not has_read_stray_line() }
 
   // The rest of a line that's too long is skipped before anything more is read or run.
   claim before listener.Connection.read_line(_, _) { has_skipped_long_lines() }
@@ -64,38 +62,35 @@ pub fn handle_connection(edit connection: listener.Connection) {
   var machine = Line.empty()
   loop {
     invariant machine.has_job() == (Line.new returned _)
-    invariant machine.has_job() or listener.Connection.read_line never failed :too_long
-    invariant machine.has_job() or protocol.parse_command never failed :unknown_command
+    invariant machine.has_job() or not has_read_stray_line()
 
     connection.mark_idle()  // A shutdown doesn't wait for a connection that is between requests.
-    bytes = connection.read_line(max_request_size) catch :too_long {
-      if not machine.has_job() { fail listener.EndReason.too_long }
-      send(edit connection, protocol.too_long_reply)
-      connection.skip_line()
-      continue
-    }
-
-    request = bytes.utf8_lossy()
-    if request.is_blank() { continue }
-
-    command = protocol.parse_command(request) catch malformed {
+    request = read_command(edit connection) catch Malformed(malformed) {
       send(edit connection, protocol.malformed_reply(malformed))
 
       // Until it has begun a job, the client may be speaking some other protocol.
-      if malformed is :unknown_command and not machine.has_job() { return }
+      if malformed is :unknown_command | :too_long and not machine.has_job() { return }
+      if malformed is :too_long { connection.skip_line() }
       continue
     }
 
+    command = request else continue
     run_command(edit connection, edit machine, command) catch Refusal(refusal) {
       send(edit connection, protocol.refusal_reply(refusal))
     }
   }
 }
 
-spec fn may_go_on() -> Bool {
-  Line.new returned _
-    or (protocol.parse_command never failed :unknown_command
-      and listener.Connection.read_line never failed :too_long)
+// Returns none for a blank line. One that's too long is left unread.
+fn read_command(edit connection: listener.Connection) -> Command? {
+  bytes = connection.read_line(max_request_size) catch :too_long { fail Malformed.too_long }
+  line = bytes.utf8_lossy()
+  if line.is_blank() { none } else { protocol.parse_command(line) }
+}
+
+// A stray line is an unknown command, or a line that's too long.
+spec fn has_read_stray_line() -> Bool {
+  protocol.parse_command failed :unknown_command or listener.Connection.read_line failed :too_long
 }
 
 spec fn has_skipped_long_lines() -> Bool {
@@ -184,7 +179,6 @@ fn send(edit connection: listener.Connection, text: Str) {
 pub fn send_goodbye(socket: net.Conn, reason: listener.EndReason) {
   match reason {
     :full => _ = Net.write(socket, "error server-full\n")
-    :too_long => _ = Net.write(socket, protocol.too_long_reply)
-    :draining | :idle | :stopped(_) | :closed | :aborted => {}
+    :too_long | :draining | :idle | :stopped(_) | :closed | :aborted => {}
   }
 }
