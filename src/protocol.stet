@@ -55,6 +55,9 @@ pub fn parse_command(request: Str) -> Command fails Malformed {
   // Only the code that reads a line can find it too long, so one that gets here is never skipped.
   claim if fails malformed { malformed is not :too_long }
 
+  // Feeders that are accepted always begin a job.
+  claim if succeeds { result != :feeders([]) }
+
   words = request.trim_prefix(byte_order_mark).words().list()
   verb =
     Verb.all.first_where(known => words.first() == known.word) else fail Malformed.unknown_command
@@ -110,6 +113,9 @@ fn parse_number(word: Str, low: Int, high: Int) -> Int {
   if word.parse_digits(10) is some(number) and low <= number <= high { return number }
   fail Malformed.bad_number(low, high)
 }
+
+pub const ok_reply = "ok\n"
+pub const server_full_reply = "error server-full\n"
 
 pub fn event_line(step: Int, event: Event) -> Text {
   description = match event {

@@ -75,17 +75,8 @@ pub fn handle_connection(edit connection: listener.Connection) {
     }
 
     command = request else continue
-    run_command(edit connection, edit machine, command) catch Refusal(refusal) {
-      send(edit connection, protocol.refusal_reply(refusal))
-    }
+    answer(edit connection, edit machine, command)
   }
-}
-
-// Returns none for a blank line. One that's too long is left unread.
-fn read_command(edit connection: listener.Connection) -> Command? {
-  bytes = connection.read_line(max_request_size) catch :too_long { fail Malformed.too_long }
-  line = bytes.utf8_lossy()
-  if line.is_blank() { none } else { protocol.parse_command(line) }
 }
 
 // A stray line is an unknown command, or a line that's too long.
@@ -99,7 +90,29 @@ spec fn has_skipped_long_lines() -> Bool {
   }
 }
 
-fn run_command(edit connection: listener.Connection, edit machine: Line, command: Command) {
+// Returns none for a blank line. One that's too long is left unread.
+fn read_command(edit connection: listener.Connection) -> Command? {
+  bytes = connection.read_line(max_request_size) catch :too_long { fail Malformed.too_long }
+  line = bytes.utf8_lossy()
+  if line.is_blank() { none } else { protocol.parse_command(line) }
+}
+
+// This is kept out of `handle_connection`, whose proof would otherwise go through every command.
+fn answer(edit connection: listener.Connection, edit machine: Line, command: Command) {
+  proved require command != :feeders([])
+
+  // A job begins when feeders are accepted, and the connection has one from then on.
+  claim machine.has_job() == ((old machine).has_job() or Line.new returned _)
+
+  reply = run_command(edit connection, edit machine, command) catch Refusal(refusal) {
+    protocol.refusal_reply(refusal)
+  }
+
+  send(edit connection, reply)
+}
+
+// Sends the command's events as they happen, and returns the line that ends its reply.
+fn run_command(edit connection: listener.Connection, edit machine: Line, command: Command) -> Text {
   // With no fault pending, and at least `needed` in every hopper, `run` closes every bundle.
   claim if succeeds and command is :run and (old machine).is_stocked() { machine.is_idle() }
 
@@ -117,38 +130,32 @@ fn run_command(edit connection: listener.Connection, edit machine: Line, command
     :fault(fault, entry, feeder) => machine.add_fault(fault, entry, feeder)
     :load(feeder, count) => machine.load(feeder, count)
     :warn(feeder, level) => machine.warn_at(feeder, level)
-    :step(count) => if take_steps(edit connection, edit machine, count) is :stopped(feeders) {
-      return send(edit connection, protocol.stopped_reply(feeders))
-    }
-    :run => while not machine.is_idle() {
-      if step(edit connection, edit machine) is :stopped(feeders) {
-        return send(edit connection, protocol.stopped_reply(feeders))
-      }
-    }
-    :chain => return send(edit connection, protocol.chain_reply(machine.chain, machine.feeders))
-    :status(bundle) => return send(edit connection, protocol.status_reply(machine.bundle(bundle)))
-    :hopper(feeder) => {
-      return send(edit connection, protocol.hopper_reply(machine.section_counts(feeder)))
-    }
+    :step(count) => return take_steps(edit connection, edit machine, count)
+    :run => return take_steps(edit connection, edit machine, none)
+    :chain => return protocol.chain_reply(machine.chain, machine.feeders)
+    :status(bundle) => return protocol.status_reply(machine.bundle(bundle))
+    :hopper(feeder) => return protocol.hopper_reply(machine.section_counts(feeder))
   }
 
-  send(edit connection, "ok\n")
+  protocol.ok_reply
+}
+
+// Takes that many steps, or with no count, as many as the job needs. A stop ends them early.
+fn take_steps(edit connection: listener.Connection, edit machine: Line, count: Int?) -> Text {
+  var taken = 0
+  while taken != count and not machine.is_idle() {
+    if step(edit connection, edit machine) is :stopped(feeders) {
+      return protocol.stopped_reply(feeders)
+    }
+
+    taken += 1
+  }
+
+  if count is some(wanted) and machine.is_idle() { machine.skip_steps(wanted - taken) }
+  protocol.ok_reply
 }
 
 type Progress = moved | stopped(short_feeders: List<Text>)
-
-fn take_steps(edit connection: listener.Connection, edit machine: Line, count: Int) -> Progress {
-  for taken in 0..count {
-    if machine.is_idle() {
-      machine.skip_steps(count - taken)
-      break
-    }
-
-    if step(edit connection, edit machine) is :stopped(feeders) { return :stopped(feeders) }
-  }
-
-  :moved
-}
 
 fn step(edit connection: listener.Connection, edit machine: Line) -> Progress {
   proved require not machine.is_idle()
@@ -178,7 +185,7 @@ fn send(edit connection: listener.Connection, text: Str) {
 // The listener calls this whenever a connection ends, unless handle_connection returned normally.
 pub fn send_goodbye(socket: net.Conn, reason: listener.EndReason) {
   match reason {
-    :full => _ = Net.write(socket, "error server-full\n")
+    :full => _ = Net.write(socket, protocol.server_full_reply)
     :too_long | :draining | :idle | :stopped(_) | :closed | :aborted => {}
   }
 }
