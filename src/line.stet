@@ -12,9 +12,6 @@ import ./tally { Tally, add_orders, add_stitched, add_wasted, switch_edition }
 // An entry on a bundle's list, as a caller describes it.
 pub data Order { name: Text, edition: Text }
 
-// Where one feeder's sections are, and how many more the job needs if no more faults happen.
-pub data SectionCounts { left: Size?, chain: Int, stitched: Int, wasted: Int, needed: Int }
-
 pub type Line {
   pub readonly feeders: List<Feeder> = [],  // in the order that the chain passes them
   hoppers: List<Hopper> = [],               // one for each feeder
@@ -259,53 +256,6 @@ fn Line.is_still_to_come(self, feed: Feed) -> Bool {
     some(book) => book.next_feeder() <= feed.feeder or book.is_spoiled() or @faults.will_spoil(book)
     none => @bundles[feed.place.bundle].slots[feed.place.slot] is none
   }
-}
-
-pub fn Line.load(edit self, feeder_name: Str, count: Size) {
-  claim if fails { identical(self, old self) }
-  claim identical(self, Line { ..old self, hoppers: @hoppers })
-
-  @hoppers[find_feeder(@feeders, feeder_name)].load(count)
-}
-
-pub fn Line.warn_at(edit self, feeder_name: Str, level: Size) {
-  claim if fails { identical(self, old self) }
-  claim identical(self, Line { ..old self, hoppers: @hoppers })
-
-  @hoppers[find_feeder(@feeders, feeder_name)].warn_at(level)
-}
-
-pub fn Line.section_counts(self, feeder_name: Str) -> SectionCounts {
-  claim succeeds == @feeders.any(known => known.name == feeder_name)
-  claim if @feeders.find_where(known => known.name == feeder_name) is some(at) {
-    succeeds
-      and result.left == @hoppers[at].left
-      and result.stitched == @tallies[at].stitched
-      and result.wasted == @tallies[at].wasted
-      and result.chain + result.stitched + result.wasted == @counted(at)
-      and result.needed == @needed(at)
-  }
-
-  feeder = find_feeder(@feeders, feeder_name)
-  Tally { ordered, stitched, wasted } = @tallies[feeder]
-  waiting = ordered - stitched - @chain.count(book => book.entry.edition.draws_on(feeder))
-  SectionCounts {
-    left: @hoppers[feeder].left,
-    chain: @chain.sum(book => book.sections_from(feeder)),
-    stitched,
-    wasted,
-    needed: waiting + @chain.sum(book => book.sections_needed(feeder)),
-  }
-}
-
-spec fn Line.needed(self, feeder: Int) -> Int {
-  @waiting.count(entry => entry.edition.draws_on(feeder))
-    + @chain.sum(book => book.sections_needed(feeder))
-}
-
-// No fault is pending, and every hopper holds at least what's needed.
-pub spec fn Line.is_stocked(self) -> Bool {
-  @faults.count == 0 and every feeder, hopper in @hoppers { hopper.holds(@needed(feeder)) }
 }
 
 pub fn Line.bundle(self, name: Str) -> read Bundle {

@@ -1,5 +1,53 @@
-// What a step takes from the hoppers, and whether they can supply it.
+// The line's hoppers: loading them, counting their sections, and what a step takes from them.
 part of line
+
+// Where one feeder's sections are, and how many more the job needs if no more faults happen.
+pub data SectionCounts { left: Size?, chain: Int, stitched: Int, wasted: Int, needed: Int }
+
+pub fn Line.load(edit self, feeder_name: Str, count: Size) {
+  claim if fails { identical(self, old self) }
+  claim identical(self, Line { ..old self, hoppers: @hoppers })
+
+  @hoppers[find_feeder(@feeders, feeder_name)].load(count)
+}
+
+pub fn Line.warn_at(edit self, feeder_name: Str, level: Size) {
+  claim if fails { identical(self, old self) }
+  claim identical(self, Line { ..old self, hoppers: @hoppers })
+
+  @hoppers[find_feeder(@feeders, feeder_name)].warn_at(level)
+}
+
+pub fn Line.section_counts(self, feeder_name: Str) -> SectionCounts {
+  claim succeeds == @feeders.any(known => known.name == feeder_name)
+  claim if @feeders.find_where(known => known.name == feeder_name) is some(at) {
+    succeeds
+      and result.left == @hoppers[at].left
+      and result.stitched == @tallies[at].stitched
+      and result.wasted == @tallies[at].wasted
+      and result.chain + result.stitched + result.wasted == @counted(at)
+      and result.needed == @needed(at)
+  }
+
+  feeder = find_feeder(@feeders, feeder_name)
+  SectionCounts {
+    left: @hoppers[feeder].left,
+    chain: @chain.sum(book => book.sections_from(feeder)),
+    stitched: @tallies[feeder].stitched,
+    wasted: @tallies[feeder].wasted,
+    needed: @count_waiting_for(feeder) + @chain.sum(book => book.sections_needed(feeder)),
+  }
+}
+
+// How many entries in the queue will need a section from a feeder. Going through the queue would be
+// too slow, but each section that was ordered is stitched, on the chain or still waiting.
+fn Line.count_waiting_for(self, feeder: Size) -> Int {
+  proved require feeder < @feeders.size
+  claim result == @waiting.count(entry => entry.edition.draws_on(feeder))
+
+  tally = @tallies[feeder]
+  tally.ordered - tally.stitched - @chain.count(book => book.entry.edition.draws_on(feeder))
+}
 
 // Returns the feeders whose hoppers can't supply the next step, which then mustn't be taken.
 pub fn Line.short_feeders(self) -> List<Text> {
@@ -70,6 +118,19 @@ fn draw_from_hoppers(edit hoppers: [Hopper], chain: [Book], feeders: [Feeder]) -
   }
 
   warnings
+}
+
+// The rest of this file is for claims and their proofs.
+
+// How many more sections a feeder has to drop, if no more faults happen.
+spec fn Line.needed(self, feeder: Int) -> Int {
+  @waiting.count(entry => entry.edition.draws_on(feeder))
+    + @chain.sum(book => book.sections_needed(feeder))
+}
+
+// No fault is pending, and every hopper holds at least what's needed.
+pub spec fn Line.is_stocked(self) -> Bool {
+  @faults.count == 0 and every feeder, hopper in @hoppers { hopper.holds(@needed(feeder)) }
 }
 
 // The sections of a book at the gauge are counted as stitched if it's perfect, and else as wasted.
