@@ -7,7 +7,7 @@ import ./faults { Feed, PendingFaults }
 import ./hopper { Hopper }
 import ./recipe { Edition, Feeder, Recipe, find_feeder }
 import ./refusal { Kind, Refusal, check_distinct, check_quota }
-import ./tally { Tally, add_orders, add_stitched, add_wasted, switch_edition }
+import ./tally { Tally, add_finished, add_orders, switch_edition }
 
 // An entry on a bundle's list, as a caller describes it.
 pub data Order { name: Text, edition: Text }

@@ -88,7 +88,9 @@ fn Line.finish_leading_book(edit self, edit events: List<Event>) -> Bool {
   book = @chain.remove(0)
   entry = book.entry
   edit bundle = @bundles[entry.place.bundle]
-  match book.finish() {
+  outcome = book.finish()
+  add_finished(edit @tallies, book, outcome)
+  match take outcome {
     :ejected(defect) => {
       // At most one book leaves in a step, and one can start, so a remake never has to wait. It
       // still goes through the queue, since the Line claims that every entry is somewhere between
@@ -96,14 +98,12 @@ fn Line.finish_leading_book(edit self, edit events: List<Event>) -> Bool {
       proof remake_keeps_queue_sorted((old @chain), (old @waiting).into_list())
       @waiting.push_front(entry)
       prove @waiting.into_list() == [entry] + (old @waiting).into_list()
-      add_wasted(edit @tallies, book)
       events.push(:ejected(entry.name, bundle.name, book.thickness(), defect))
       true
     }
     :stitched(magazine) => {
       events.push(:stitched(entry.name, bundle.name, book.thickness()))
       bundle.stack(magazine)
-      add_stitched(edit @tallies, book)
       if bundle.delivery() is some(delivery) { events.push(:closed(delivery)) }
       false
     }

@@ -1,5 +1,5 @@
 // Running totals of each feeder's sections, so that counting them never has to go through the job.
-import ./book { Book, Entry }
+import ./book { Book, Entry, Outcome }
 import ./recipe { Edition }
 
 pub data Tally {
@@ -32,20 +32,18 @@ pub fn switch_edition(edit tallies: [Tally], from: Edition, to: Edition) {
   }
 }
 
-pub fn add_stitched(edit tallies: [Tally], book: Book) {
+// Counts the sections of a book that has left the chain, as stitched or as wasted.
+pub fn add_finished(edit tallies: [Tally], book: Book, outcome: Outcome) {
   claim every feeder, earlier in old tallies {
-    tallies[feeder].stitched == earlier.stitched + book.sections_from(feeder)
-      and tallies[feeder] == Tally { ..earlier, stitched: tallies[feeder].stitched }
+    sections = book.sections_from(feeder)
+    wasted = if outcome is :ejected(_) { sections } else { 0 }
+    tallies[feeder].ordered == earlier.ordered
+      and tallies[feeder].stitched == earlier.stitched + sections - wasted
+      and tallies[feeder].wasted == earlier.wasted + wasted
   }
 
-  for feeder, edit tally in tallies { tally.stitched += book.sections_from(feeder) }
-}
-
-pub fn add_wasted(edit tallies: [Tally], book: Book) {
-  claim every feeder, earlier in old tallies {
-    tallies[feeder].wasted == earlier.wasted + book.sections_from(feeder)
-      and tallies[feeder] == Tally { ..earlier, wasted: tallies[feeder].wasted }
+  for feeder, edit tally in tallies {
+    edit total = if outcome is :stitched(_) { tally.stitched } else { tally.wasted }
+    total += book.sections_from(feeder)
   }
-
-  for feeder, edit tally in tallies { tally.wasted += book.sections_from(feeder) }
 }
