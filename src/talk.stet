@@ -104,15 +104,12 @@ fn answer(edit connection: listener.Connection, edit machine: Line, command: Com
   // A job begins when feeders are accepted, and the connection has one from then on.
   claim machine.has_job() == ((old machine).has_job() or Line.new returned _)
 
-  reply = run_command(edit connection, edit machine, command) catch Refusal(refusal) {
-    protocol.refusal_reply(refusal)
+  run_command(edit connection, edit machine, command) catch Refusal(refusal) {
+    send(edit connection, protocol.refusal_reply(refusal))
   }
-
-  send(edit connection, reply)
 }
 
-// Sends the command's events as they happen, and returns the line that ends its reply.
-fn run_command(edit connection: listener.Connection, edit machine: Line, command: Command) -> Text {
+fn run_command(edit connection: listener.Connection, edit machine: Line, command: Command) {
   // With no fault pending, and at least `needed` in every hopper, `run` closes every bundle.
   claim if succeeds and command is :run and (old machine).is_stocked() { machine.is_idle() }
 
@@ -132,27 +129,28 @@ fn run_command(edit connection: listener.Connection, edit machine: Line, command
     :warn(feeder, level) => machine.warn_at(feeder, level)
     :step(count) => return take_steps(edit connection, edit machine, count)
     :run => return take_steps(edit connection, edit machine, none)
-    :chain => return protocol.chain_reply(machine.chain, machine.feeders)
-    :status(bundle) => return protocol.status_reply(machine.bundle(bundle))
-    :hopper(feeder) => return protocol.hopper_reply(machine.section_counts(feeder))
+    :chain => return send(edit connection, protocol.chain_reply(machine.chain, machine.feeders))
+    :status(bundle) => return send(edit connection, protocol.status_reply(machine.bundle(bundle)))
+    :hopper(feeder) =>
+      return send(edit connection, protocol.hopper_reply(machine.section_counts(feeder)))
   }
 
-  protocol.ok_reply
+  send(edit connection, protocol.ok_reply)
 }
 
 // Takes that many steps, or with no count, as many as the job needs. A stop ends them early.
-fn take_steps(edit connection: listener.Connection, edit machine: Line, count: Int?) -> Text {
+fn take_steps(edit connection: listener.Connection, edit machine: Line, count: Int?) {
   var taken = 0
   while taken != count and not machine.is_idle() {
     if step(edit connection, edit machine) is :stopped(feeders) {
-      return protocol.stopped_reply(feeders)
+      return send(edit connection, protocol.stopped_reply(feeders))
     }
 
     taken += 1
   }
 
   if count is some(wanted) and machine.is_idle() { machine.skip_steps(wanted - taken) }
-  protocol.ok_reply
+  send(edit connection, protocol.ok_reply)
 }
 
 type Progress = moved | stopped(short_feeders: List<Text>)
