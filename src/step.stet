@@ -150,7 +150,6 @@ fn Line.move_chain(edit self, is_remake: Bool, edit events: List<Event>) {
 
   // The lines around the call are only for the proof that the queue stays sorted.
   spec unfed = @chain
-  prove @waiting.into_list() == (old @waiting).into_list()[min(1, (old @waiting).size)..]
   proof start_keeps_queue_sorted(old @chain, (old @waiting).into_list(), @waiting.into_list())
   prove every book in unfed { is_before_all(book.entry, @waiting.into_list()) }
   feed_books(edit @chain, edit @faults, @feeders, @bundles, edit events)

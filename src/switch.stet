@@ -94,12 +94,11 @@ fn Line.change_edition(edit self, place: Place, edition: Frozen<Edition>) {
   claim @bundles[place.bundle].entries[place.slot].edition == edition
   claim @has_switched_only(place, old self)
 
+  // The entry has at most one book on the chain.
   prove every ahead in 0..@chain.size {
     every behind in ahead + 1..@chain.size {
       @chain[ahead].entry.place != place or @chain[behind].entry.place != place
     }
-  } by {
-    is_counted_twice(@chain, ahead, behind, book => is_at(book.entry, place.bundle, place.slot))
   }
 
   switch_edition(
@@ -114,15 +113,8 @@ fn Line.change_edition(edit self, place: Place, edition: Frozen<Edition>) {
   } else {
     turn = find_turn(@waiting, place)
     prove @waiting.count(entry => is_at(entry, place.bundle, place.slot)) == 1
-    prove @waiting.get(turn)?.place == place
     @waiting[turn].edition = edition
     prove @waiting.into_list() == (old @waiting).into_list().with_item_at(turn, @waiting[turn])
     prove (old @waiting)[turn] == (old @bundles)[place.bundle].entries[place.slot]
   }
-}
-
-// An entry is only counted once, so this shows that it has no second book on the chain.
-proof fn is_counted_twice(chain: [Book], ahead: Int, behind: Int, f: fn(Book) -> Bool) {
-  require 0 <= ahead < behind < chain.size
-  claim if f(chain[ahead]) and f(chain[behind]) { chain.count(f) >= 2 }
 }

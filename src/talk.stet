@@ -62,6 +62,8 @@ pub fn handle_connection(edit connection: listener.Connection) {
   var machine = Line.empty()
   loop {
     invariant machine.has_job() == (Line.new returned _)
+
+    // Only a connection with a job gets past a stray line.
     invariant machine.has_job() or not has_read_stray_line()
 
     connection.mark_idle()  // A shutdown doesn't wait for a connection that is between requests.
